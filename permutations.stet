@@ -1,0 +1,143 @@
+// Rearrangements as values, such as column reorderings, card shuffles and wiring swaps.
+//
+// A permutation has a size, and sends each of the positions `0..size` to a different one of them.
+
+pub module
+
+// The item at position i moves to `destinations[i]`.
+pub type Permutation { pub readonly destinations: List<Int> }
+  // No item is sent off the list, and no two land in one place.
+  claim is_rearrangement(@destinations)
+
+pub Permutation is Equal
+
+// Why some positions don't describe a permutation.
+pub type BadPosition = out_of_range(Int) | repeated(Int)
+
+BadPosition is Shown {
+  fn text(self) -> Text {
+    match self {
+      :out_of_range(position) => "position {position} is out of range"
+      :repeated(position) => "position {position} is given twice"
+    }
+  }
+}
+
+// A list or a permutation didn't have the size of the one that it was used with.
+pub data SizeMismatch { expected: Size, found: Size }
+
+SizeMismatch is Shown {
+  fn text(self) -> Text { "expected a size of {@expected}, but found {@found}" }
+}
+
+// Returns the permutation that leaves `size` items where they are.
+pub fn identity(size: Size) -> Permutation {
+  claim result.size() == size and every i, to in result.destinations { to == i }
+
+  Permutation { destinations: List.filled_by(size, i => i) }
+}
+
+// Returns the permutation that moves the item at position i to `destinations[i]`.
+pub fn from_destinations(take destinations: List<Int>) -> Permutation fails BadPosition {
+  claim succeeds == is_rearrangement(old destinations)
+  claim if succeeds { result.destinations == old destinations }
+
+  var is_taken = List.filled(destinations.size, false)
+  for at, position in destinations {
+    invariant every i in 0..at { 0 <= destinations[i] < is_taken.size }
+    invariant every i, taken in is_taken { taken == destinations[..at].has(i) }
+    invariant destinations[..at].all_distinct(to => to)
+
+    if not (0 <= position < is_taken.size) { fail :out_of_range(position) }
+    if is_taken[position] { fail :repeated(position) }
+    is_taken[position] = true
+  }
+
+  Permutation { destinations }
+}
+
+// Returns the permutation that fills position i with the item from `sources[i]`. This is how a new
+// order of columns is usually written: `[2, 0, 1]` puts column 2 first.
+pub fn from_sources(take sources: List<Int>) -> Permutation fails BadPosition {
+  claim succeeds == is_rearrangement(old sources)
+  claim if succeeds {
+    result.size() == (old sources).size
+      and every i, from in old sources { result.destinations[from] == i }
+  }
+
+  from_destinations(sources).inverse()
+}
+
+// Returns how many items it rearranges, counting those that it leaves in place.
+pub fn Permutation.size(self) -> Size { @destinations.size }
+
+// Returns, for each position, where its item comes from.
+pub fn Permutation.sources(self) -> List<Int> {
+  claim result.size == @size()
+  claim every i, to in @destinations { result[to] == i }
+  claim every i, from in result { 0 <= from < @size() and @destinations[from] == i }
+
+  proof fills_every_position(@destinations)
+  var sources = List.filled(@size(), 0)
+  for from, to in @destinations {
+    invariant every i in 0..from { sources[@destinations[i]] == i }
+
+    sources[to] = from
+  }
+
+  sources
+}
+
+// Returns the permutation that undoes this one.
+pub fn Permutation.inverse(self) -> Permutation {
+  claim result.size() == @size()
+  claim every i, to in @destinations { result.destinations[to] == i }
+  claim every i, from in result.destinations { @destinations[from] == i }
+
+  Permutation { destinations: @sources() }
+}
+
+// Returns the permutation that applies this one, and then `next`.
+pub fn Permutation.then(self, next: Permutation) -> Permutation fails SizeMismatch {
+  claim succeeds == (next.size() == @size())
+  claim if succeeds {
+    result.size() == @size()
+      and every i, to in @destinations { result.destinations[i] == next.destinations[to] }
+  }
+
+  @check_size(next.size())
+  Permutation { destinations: @destinations.map(to => next.destinations[to]) }
+}
+
+// Returns a copy of the items, rearranged.
+pub fn Permutation.apply<T: Copy>(self, items: [T]) -> List<T> fails SizeMismatch {
+  claim succeeds == (items.size == @size())
+  claim if succeeds { moves(@destinations, items, result) }
+
+  @check_size(items.size)
+  @sources().map(from => items[from])
+}
+
+fn Permutation.check_size(self, found: Size) fails SizeMismatch {
+  if found != @size() { fail SizeMismatch { expected: @size(), found } }
+}
+
+// Whether a list of n positions has each of `0..n` once.
+pub spec fn is_rearrangement(positions: [Int]) -> Bool {
+  (every position in positions { 0 <= position < positions.size })
+    and positions.all_distinct(position => position)
+}
+
+// Whether `after` is `before` with each item moved to its destination.
+pub spec fn moves<T: Exact>(destinations: [Int], before: [T], after: [T]) -> Bool {
+  before.size == destinations.size
+    and after.size == destinations.size
+    and every i, to in destinations { 0 <= to < after.size and identical(after[to], before[i]) }
+}
+
+proof fn fills_every_position(destinations: [Int]) {
+  require is_rearrangement(destinations)
+  claim every position in 0..destinations.size { destinations.has(position) }
+
+  pigeonhole_in_range(destinations, to => to, 0, destinations.size)
+}

@@ -1,0 +1,15 @@
+// Laws about several calls, stated as a user of the package would see them. This file is only here
+// for its proofs, and can't be imported.
+import ./permutations { Permutation }
+
+// Applying a permutation and then its inverse restores any list.
+pub proof fn inverse_restores(shuffle: Permutation, items: List<Text>) {
+  require items.size == shuffle.size()
+  claim shuffle.inverse().apply(shuffle.apply(items)) == items
+}
+
+// Composing is the same as applying one permutation and then the other.
+pub proof fn then_applies_both(first: Permutation, second: Permutation, items: List<Text>) {
+  require items.size == first.size(), items.size == second.size()
+  claim first.then(second).apply(items) == second.apply(first.apply(items))
+}

@@ -1,0 +1,28 @@
+import permutations { Permutation }
+import random
+
+// Returns every permutation of this size.
+pub fn all_of_size(size: Size) -> List<Permutation> {
+  var lists: List<List<Int>> = [[]]
+  for position in 0..size {
+    lists = lists.flat_map(list => List.filled_by(position + 1, at => {
+      var longer = copy list
+      longer.insert(at, position)
+      longer
+    }))
+  }
+
+  lists.map(list => of(list))
+}
+
+// Returns a random permutation, which is the same for the same seed.
+pub fn shuffled(size: Size, seed: u32) -> Permutation {
+  var positions = List.filled_by(size, i => i), rng = random.new(seed)
+  rng.shuffle(edit positions)
+  of(positions)
+}
+
+// Returns the permutation with these destinations, which have to be valid.
+pub fn of(destinations: [Int]) -> Permutation {
+  permutations.from_destinations(destinations) catch e { panic("{e}") }
+}
