@@ -4,6 +4,8 @@
 
 pub module
 
+part cycles, cycle_index
+
 // The item at position i moves to `destinations[i]`.
 pub type Permutation { pub readonly destinations: List<Int> }
   // No item is sent off the list, and no two land in one place.

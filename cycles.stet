@@ -1,0 +1,54 @@
+// A cycle lists some positions. The item at each moves to the next, and the last moves to the
+// first.
+part of permutations
+
+// Returns the cycle that a position is in, starting from that position.
+pub fn Permutation.cycle_of(self, position: Int) -> List<Int> {
+  require 0 <= position < @size()
+  claim is_cycle(@destinations, result) and result[0] == position
+
+  var cycle: List<Int> = [position], next = @destinations[position]
+  while next != position {
+    invariant is_path(@destinations, cycle) and cycle[0] == position
+    invariant next == @destinations[cycle[cycle.size - 1]]
+    decreases @size() - cycle.size
+
+    cycle.push(next)
+    proof pigeonhole_in_range(cycle, step => step, 0, @size())
+    next = @destinations[next]
+  }
+
+  cycle
+}
+
+// Returns the cycles of the positions that move. Each starts at its lowest position, and they're in
+// order of their starts.
+pub fn Permutation.cycles(self) -> List<List<Int>> {
+  index = @cycle_index()
+  index.places
+    .filter(place => place.offset == 0 and place.length > 1)
+    .map(place => index.by_length[place.length][place.rank])
+}
+
+// Returns the length of each cycle, longest first. A position that doesn't move counts as a cycle
+// of length 1, so the lengths add up to the size.
+pub fn Permutation.cycle_lengths(self) -> List<Int> {
+  index = @cycle_index()
+  index.by_length.keys()
+    .sorted()
+    .reversed()
+    .flat_map(length => List.filled(index.count(length), length))
+}
+
+// Whether these are different positions, and the item at each moves to the next.
+pub spec fn is_path(destinations: [Int], path: [Int]) -> Bool {
+  path.size > 0
+    and path.all_distinct(position => position)
+    and (every position in path { 0 <= position < destinations.size })
+    and every i in 1..path.size { destinations[path[i - 1]] == path[i] }
+}
+
+// Whether this is a path that leads back to its start.
+pub spec fn is_cycle(destinations: [Int], cycle: [Int]) -> Bool {
+  is_path(destinations, cycle) and destinations[cycle[cycle.size - 1]] == cycle[0]
+}
