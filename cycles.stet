@@ -2,6 +2,27 @@
 // first.
 part of permutations
 
+// Returns the permutation that has these cycles, and leaves the other positions alone. No position
+// may be in two cycles, since books disagree on which of the two would be applied first.
+pub fn from_cycles(size: Size, cycles: [List<Int>]) -> Permutation fails BadPosition {
+  claim if succeeds { result.size() == size }
+
+  check_positions(cycles.flat_map(cycle => cycle), size)
+  var destinations = List.filled_by(size, i => i)
+  for cycle in cycles {
+    invariant is_rearrangement(destinations)
+
+    // Each swap points one position at the next, and hands the cycle's start along to that one.
+    for i in 1..cycle.size {
+      invariant is_rearrangement(destinations)
+
+      destinations.swap(cycle[i - 1], cycle[i])
+    }
+  }
+
+  Permutation { destinations }
+}
+
 // Returns the cycle that a position is in, starting from that position.
 pub fn Permutation.cycle_of(self, position: Int) -> List<Int> {
   require 0 <= position < @size()
@@ -43,8 +64,7 @@ pub fn Permutation.cycle_lengths(self) -> List<Int> {
 // Whether these are different positions, and the item at each moves to the next.
 pub spec fn is_path(destinations: [Int], path: [Int]) -> Bool {
   path.size > 0
-    and path.all_distinct(position => position)
-    and (every position in path { 0 <= position < destinations.size })
+    and are_different_positions(path, destinations.size)
     and every i in 1..path.size { destinations[path[i - 1]] == path[i] }
 }
 

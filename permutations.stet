@@ -4,7 +4,7 @@
 
 pub module
 
-part cycles, cycle_index
+part cycles, cycle_index, notation
 
 // The item at position i moves to `destinations[i]`.
 pub type Permutation { pub readonly destinations: List<Int> }
@@ -44,17 +44,7 @@ pub fn from_destinations(take destinations: List<Int>) -> Permutation fails BadP
   claim succeeds == is_rearrangement(old destinations)
   claim if succeeds { result.destinations == old destinations }
 
-  var is_taken = List.filled(destinations.size, false)
-  for at, position in destinations {
-    invariant every i in 0..at { 0 <= destinations[i] < is_taken.size }
-    invariant every i, taken in is_taken { taken == destinations[..at].has(i) }
-    invariant destinations[..at].all_distinct(to => to)
-
-    if not (0 <= position < is_taken.size) { fail :out_of_range(position) }
-    if is_taken[position] { fail :repeated(position) }
-    is_taken[position] = true
-  }
-
+  check_positions(destinations, destinations.size)
   Permutation { destinations }
 }
 
@@ -124,10 +114,29 @@ fn Permutation.check_size(self, found: Size) fails SizeMismatch {
   if found != @size() { fail SizeMismatch { expected: @size(), found } }
 }
 
+fn check_positions(positions: [Int], size: Size) fails BadPosition {
+  claim succeeds == are_different_positions(positions, size)
+
+  var is_taken = List.filled(size, false)
+  for at, position in positions {
+    invariant are_different_positions(positions[..at], size)
+    invariant every i, taken in is_taken { taken == positions[..at].has(i) }
+
+    if not (0 <= position < size) { fail :out_of_range(position) }
+    if is_taken[position] { fail :repeated(position) }
+    is_taken[position] = true
+  }
+}
+
+// Whether these are all in `0..size`, and none is given twice.
+pub spec fn are_different_positions(positions: [Int], size: Int) -> Bool {
+  (every position in positions { 0 <= position < size })
+    and positions.all_distinct(position => position)
+}
+
 // Whether a list of n positions has each of `0..n` once.
 pub spec fn is_rearrangement(positions: [Int]) -> Bool {
-  (every position in positions { 0 <= position < positions.size })
-    and positions.all_distinct(position => position)
+  are_different_positions(positions, positions.size)
 }
 
 // Whether `after` is `before` with each item moved to its destination.

@@ -1,5 +1,5 @@
 import permutations
-import ./helpers { of, shuffled }
+import ./helpers { all_of_size, of, shuffled }
 
 test "cycles start at their lowest position, and leave out what doesn't move" {
   p = of([5, 1, 4, 2, 3, 0, 6])
@@ -23,4 +23,21 @@ test "the cycles have each position that moves, once" (size: u8, seed: u32) {
 
   lengths = List.filled(size - moved.size, 1) + cycles.map(cycle => cycle.size)
   expect p.cycle_lengths() == lengths.sorted().reversed()
+}
+
+test "each item of a cycle moves to the next position in it" {
+  p = permutations.from_cycles(5, [[3, 0, 1], [4], []])
+  expect p.apply(['a', 'b', 'c', 'd', 'e']) == ['d', 'a', 'c', 'b', 'e']
+}
+
+test "cycles that overlap or leave the range are refused" {
+  expect permutations.from_cycles(3, [[0, 1], [1, 2]]) fails :repeated(1)
+  expect permutations.from_cycles(3, [[0, 1, 0]]) fails :repeated(0)
+  expect permutations.from_cycles(3, [[0, 1], [3]]) fails :out_of_range(3)
+  expect permutations.from_cycles(3, [[0, -1]]) fails :out_of_range(-1)
+}
+
+test "the cycles rebuild the permutation" {
+  size = each(0..=6)
+  for p in all_of_size(size) { expect permutations.from_cycles(size, p.cycles()) == p }
 }
