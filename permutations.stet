@@ -4,7 +4,7 @@
 
 pub module
 
-part cycles, cycle_index, notation
+part arrangements, cycles, cycle_index, notation
 
 // The item at position i moves to `destinations[i]`.
 pub type Permutation { pub readonly destinations: List<Int> }

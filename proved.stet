@@ -13,3 +13,8 @@ pub proof fn then_applies_both(first: Permutation, second: Permutation, items: L
   require items.size == first.size(), items.size == second.size()
   claim first.then(second).apply(items) == second.apply(first.apply(items))
 }
+
+// The permutation between two arrangements turns the first into the second.
+pub proof fn between_leads_there(before: List<Text>, after: List<Text>) {
+  claim if permutations.between(before, after) returns found { found.apply(before) == after }
+}
