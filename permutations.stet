@@ -4,7 +4,7 @@
 
 pub module
 
-part arrangements, cycles, cycle_index, notation
+part arrangements, cycles, cycle_index, notation, swaps
 
 // The item at position i moves to `destinations[i]`.
 pub type Permutation { pub readonly destinations: List<Int> }

@@ -18,3 +18,8 @@ pub proof fn then_applies_both(first: Permutation, second: Permutation, items: L
 pub proof fn between_leads_there(before: List<Text>, after: List<Text>) {
   claim if permutations.between(before, after) returns found { found.apply(before) == after }
 }
+
+// A permutation's swaps rebuild it.
+pub proof fn swaps_rebuild(shuffle: Permutation) {
+  claim permutations.from_swaps(shuffle.size(), shuffle.swaps()) == shuffle
+}

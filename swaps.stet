@@ -1,0 +1,62 @@
+// A swap exchanges the items at two positions. Every permutation is some swaps, made in order.
+part of permutations
+
+pub type Parity = even | odd
+
+// Returns the permutation that makes these swaps, from first to last. Swapping a position with
+// itself does nothing.
+pub fn from_swaps(size: Size, swaps: [(Int, Int)]) -> Permutation fails BadPosition {
+  claim succeeds == every swap in swaps { 0 <= swap.0 < size and 0 <= swap.1 < size }
+  claim if succeeds {
+    result.size() == size and every i, to in result.destinations { to == after_swaps(swaps, i) }
+  }
+
+  var sources = List.filled_by(size, i => i)
+  for at, (a, b) in swaps {
+    invariant is_rearrangement(sources)
+    invariant every i, from in sources { after_swaps(swaps[..at], from) == i }
+
+    if not (0 <= a < size) { fail :out_of_range(a) }
+    if not (0 <= b < size) { fail :out_of_range(b) }
+    sources.swap(a, b)
+  }
+
+  Permutation { destinations: sources }.inverse()
+}
+
+// Returns the fewest swaps that, made from first to last, have the same effect as this permutation.
+// Each has its lower position first.
+pub fn Permutation.swaps(self) -> List<(Int, Int)> {
+  claim every swap in result { 0 <= swap.0 < swap.1 < @size() }
+  claim every i, to in @destinations { after_swaps(result, i) == to }
+
+  // Fills the positions in order. These two lists describe the moves that are still to be made.
+  var destinations = copy @destinations, sources = @sources(), swaps = List<(Int, Int)>()
+  for at in 0..@size() {
+    invariant every i, to in destinations { sources.get(to) == i }
+    invariant every i, from in sources { destinations.get(from) == i }
+    invariant every i in 0..at { destinations[i] == i }
+    invariant every swap in swaps { 0 <= swap.0 < swap.1 < @size() }
+    invariant every i, to in @destinations { destinations.get(after_swaps(swaps, i)) == to }
+
+    from = sources[at]
+    if from == at { continue }
+    sources.swap(at, destinations[at])
+    destinations.swap(at, from)
+    swaps.push((at, from))
+  }
+
+  swaps
+}
+
+// Says whether it takes an even or an odd number of swaps, which is the same whichever are chosen.
+pub fn Permutation.parity(self) -> Parity {
+  if @swaps().size % 2 == 0 { :even } else { :odd }
+}
+
+// Where the item at a position ends up, once these swaps have been made.
+pub spec fn after_swaps(swaps: [(Int, Int)], position: Int) -> Int {
+  (a, b) = swaps.last() else return position
+  before = after_swaps(swaps[..swaps.size - 1], position)
+  if before == a { b } else if before == b { a } else { before }
+}
