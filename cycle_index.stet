@@ -52,6 +52,11 @@ fn CycleIndex.add(edit self, take cycle: List<Int>, destinations: ProofOnly<List
 // Returns how many cycles have this length.
 inline fn CycleIndex.count(self, length: Int) -> Size { @by_length.get(length)?.size else 0 }
 
+// Returns the position at this place. The offset may go on past the cycle's end, and round again.
+inline fn CycleIndex.position_at(self, length: Int, rank: Int, offset: Int) -> Int {
+  @by_length[length][rank][offset % length]
+}
+
 // Whether the index has all of a permutation's cycles, each once.
 spec fn CycleIndex.describes(self, destinations: [Int]) -> Bool {
   @is_right_so_far(destinations) and every place in @places { place != unvisited }

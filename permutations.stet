@@ -4,7 +4,10 @@
 
 pub module
 
-part arrangements, cycles, cycle_index, notation, swaps
+import big
+
+part arrangements, cycles, cycle_index, notation, powers, swaps
+part proofs/repeats
 
 // The item at position i moves to `destinations[i]`.
 pub type Permutation { pub readonly destinations: List<Int> }

@@ -23,3 +23,10 @@ pub proof fn between_leads_there(before: List<Text>, after: List<Text>) {
 pub proof fn swaps_rebuild(shuffle: Permutation) {
   claim permutations.from_swaps(shuffle.size(), shuffle.swaps()) == shuffle
 }
+
+// No repeats change nothing, and each further one applies the permutation once more.
+pub proof fn powers_count_up(shuffle: Permutation, times: Int) {
+  require 0 <= times < Int.max_value()
+  claim shuffle.power(0) == permutations.identity(shuffle.size())
+  claim shuffle.power(times + 1) == shuffle.power(times).then(shuffle)
+}

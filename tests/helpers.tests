@@ -26,3 +26,25 @@ pub fn shuffled(size: Size, seed: u32) -> Permutation {
 pub fn of(destinations: [Int]) -> Permutation {
   permutations.from_destinations(destinations) catch e { panic("{e}") }
 }
+
+// A slow model of a power, which applies the permutation or its inverse one time after another.
+pub fn repeated(p: Permutation, times: Int) -> Permutation {
+  step = if times < 0 { p.inverse() } else { p }
+  var total = permutations.identity(p.size())
+  for _ in 0..times.abs() {
+    total = total.then(step) catch e { panic("{e}") }
+  }
+
+  total
+}
+
+// Returns a permutation whose cycles have these lengths, each on neighboring positions.
+pub fn with_cycle_lengths(lengths: [Int]) -> Permutation {
+  var destinations = List<Int>()
+  for length in lengths {
+    start = destinations.size
+    for offset in 0..length { destinations.push(start + (offset + 1) % length) }
+  }
+
+  of(destinations)
+}

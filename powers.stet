@@ -1,0 +1,86 @@
+// A power turns each cycle by the exponent's remainder, so a huge one costs no more than a small
+// one.
+part of permutations
+
+// Returns the permutation that repeats this one `times` times. A negative number repeats its
+// inverse.
+pub fn Permutation.power(self, times: Int) -> Permutation {
+  claim is_power(@destinations, times, result.destinations)
+
+  @big_power(big.Integer.from_int(times))
+}
+
+// The same as `power`, for a number of any size.
+pub fn Permutation.big_power(self, times: big.Integer) -> Permutation {
+  claim is_power(@destinations, times.value(), result.destinations)
+
+  index = @cycle_index()
+  var turns = Map<Int, Int>()
+  for length, _ in index.by_length {
+    invariant every done, _ in index.by_length { _rest.has(done) or turns.has(done) }
+    invariant every done, turn in turns { 0 <= turn < done and (times.value() - turn) % done == 0 }
+
+    turns[length] = remainder(times, length)
+  }
+
+  destinations = index.places.map(place => {
+    index.position_at(place.length, place.rank, place.offset + turns[place.length])
+  })
+
+  prove every position, to in destinations {
+    to == after_repeats(@destinations, position, times.value())
+  } by {
+    place = index.places[position]
+    turn = turns[place.length]
+    turns_cycle(
+      @destinations,
+      index.by_length[place.length][place.rank],
+      place.offset,
+      turn,
+      times.value(),
+    )
+  }
+
+  proof power_is_rearrangement(@destinations, times.value(), destinations)
+  Permutation { destinations }
+}
+
+// Returns the fewest repeats, above 0, that bring every item back. That can outgrow an Int with
+// only a few hundred items.
+pub fn Permutation.order(self) -> big.Integer {
+  var order = big.Integer.from_int(1)
+  for length, _ in @cycle_index().by_length {
+    order = order.mul_int(length / length.gcd(remainder(order, length)))
+  }
+
+  order
+}
+
+fn remainder(number: big.Integer, divisor: Int) -> Int {
+  require divisor > 0
+  claim 0 <= result < divisor and (number.value() - result) % divisor == 0
+
+  division = number.div_rem_floor(big.Integer.from_int(divisor)) else panic("the divisor isn't 0")
+  division.remainder.to_int() else panic("a remainder is less than its divisor")
+}
+
+// Where the item at a position ends up after some repeats, taken one at a time. A negative number
+// of repeats goes backward.
+pub spec fn after_repeats(destinations: [Int], position: Int, times: Int) -> Int {
+  decreases max(times, -times)
+
+  if times == 0 { return position }
+  if times > 0 {
+    before = after_repeats(destinations, position, times - 1)
+    destinations.get(before) else before
+  } else {
+    after = after_repeats(destinations, position, times + 1)
+    destinations.find(after) else after
+  }
+}
+
+// Whether `power` sends each item where `times` repeats of `base` would.
+pub spec fn is_power(base: [Int], times: Int, power: [Int]) -> Bool {
+  power.size == base.size
+    and every position, to in power { to == after_repeats(base, position, times) }
+}

@@ -1,0 +1,84 @@
+// Lemmas about repeating a permutation, which the proofs of powers and roots share.
+part of permutations
+
+// One more repeat is one more move, even from a negative number.
+proof fn one_more_repeat(destinations: [Int], position: Int, times: Int) {
+  require is_rearrangement(destinations), 0 <= position < destinations.size
+  decreases max(times, -times)
+  claim 0 <= after_repeats(destinations, position, times) < destinations.size
+  claim destinations[after_repeats(destinations, position, times)]
+    == after_repeats(destinations, position, times + 1)
+
+  fills_every_position(destinations)
+  if times > 0 { one_more_repeat(destinations, position, times - 1) }
+  if times < 0 { one_more_repeat(destinations, position, times + 1) }
+}
+
+proof fn repeats_add(destinations: [Int], position: Int, first: Int, second: Int) {
+  require is_rearrangement(destinations), 0 <= position < destinations.size
+  decreases max(second, -second)
+  claim 0 <= after_repeats(destinations, position, first) < destinations.size
+  claim after_repeats(destinations, after_repeats(destinations, position, first), second)
+    == after_repeats(destinations, position, first + second)
+
+  one_more_repeat(destinations, position, first)
+  if second != 0 {
+    earlier = if second > 0 { second - 1 } else { second }
+    repeats_add(destinations, position, first, if second > 0 { second - 1 } else { second + 1 })
+    one_more_repeat(destinations, after_repeats(destinations, position, first), earlier)
+    one_more_repeat(destinations, position, first + earlier)
+  }
+}
+
+// An item that's back after `period` repeats is back after any multiple of that.
+proof fn laps_return(destinations: [Int], position: Int, period: Int, laps: Int) {
+  require is_rearrangement(destinations), 0 <= position < destinations.size
+  require after_repeats(destinations, position, period) == position
+  decreases max(laps, -laps)
+  claim after_repeats(destinations, position, laps * period) == position
+
+  if laps > 0 {
+    laps_return(destinations, position, period, laps - 1)
+    repeats_add(destinations, position, period, (laps - 1) * period)
+  } else if laps < 0 {
+    laps_return(destinations, position, period, laps + 1)
+    repeats_add(destinations, position, period, laps * period)
+  }
+}
+
+proof fn follows_cycle(destinations: [Int], cycle: [Int], times: Int) {
+  require is_cycle(destinations, cycle), 0 <= times <= cycle.size
+  decreases times
+  claim after_repeats(destinations, cycle[0], times)
+    == cycle[if times == cycle.size { 0 } else { times }]
+
+  if times > 0 { follows_cycle(destinations, cycle, times - 1) }
+}
+
+// Repeats turn a cycle by their remainder.
+proof fn turns_cycle(destinations: [Int], cycle: [Int], offset: Int, turn: Int, times: Int) {
+  require is_rearrangement(destinations), is_cycle(destinations, cycle), 0 <= offset < cycle.size
+  require turn >= 0, (times - turn) % cycle.size == 0
+  claim after_repeats(destinations, cycle[offset], times) == cycle[(offset + turn) % cycle.size]
+
+  end = (offset + turn) % cycle.size
+  laps = (times - turn) / cycle.size + (offset + turn) / cycle.size
+  prove offset + times == laps * cycle.size + end
+  follows_cycle(destinations, cycle, offset)
+  follows_cycle(destinations, cycle, end)
+  follows_cycle(destinations, cycle, cycle.size)
+  laps_return(destinations, cycle[0], cycle.size, laps)
+  repeats_add(destinations, cycle[0], offset, times)
+  repeats_add(destinations, cycle[0], laps * cycle.size, end)
+}
+
+proof fn power_is_rearrangement(base: [Int], times: Int, power: [Int]) {
+  require is_rearrangement(base), is_power(base, times, power)
+  claim is_rearrangement(power)
+
+  prove every position, to in power {
+    0 <= to < base.size and after_repeats(base, to, -times) == position
+  } by {
+    repeats_add(base, position, times, -times)
+  }
+}
