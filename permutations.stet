@@ -5,9 +5,10 @@
 pub module
 
 import big
+import ./arithmetic
 
-part arrangements, cycles, cycle_index, notation, powers, swaps
-part proofs/repeats
+part arrangements, cycles, cycle_index, notation, powers, roots, swaps
+part proofs/repeats, proofs/weaving
 
 // The item at position i moves to `destinations[i]`.
 pub type Permutation { pub readonly destinations: List<Int> }

@@ -20,7 +20,7 @@ pub fn Permutation.big_power(self, times: big.Integer) -> Permutation {
     invariant every done, _ in index.by_length { _rest.has(done) or turns.has(done) }
     invariant every done, turn in turns { 0 <= turn < done and (times.value() - turn) % done == 0 }
 
-    turns[length] = remainder(times, length)
+    turns[length] = arithmetic.remainder(times, length)
   }
 
   destinations = index.places.map(place => {
@@ -50,18 +50,10 @@ pub fn Permutation.big_power(self, times: big.Integer) -> Permutation {
 pub fn Permutation.order(self) -> big.Integer {
   var order = big.Integer.from_int(1)
   for length, _ in @cycle_index().by_length {
-    order = order.mul_int(length / length.gcd(remainder(order, length)))
+    order = order.mul_int(length / length.gcd(arithmetic.remainder(order, length)))
   }
 
   order
-}
-
-fn remainder(number: big.Integer, divisor: Int) -> Int {
-  require divisor > 0
-  claim 0 <= result < divisor and (number.value() - result) % divisor == 0
-
-  division = number.div_rem_floor(big.Integer.from_int(divisor)) else panic("the divisor isn't 0")
-  division.remainder.to_int() else panic("a remainder is less than its divisor")
 }
 
 // Where the item at a position ends up after some repeats, taken one at a time. A negative number

@@ -30,3 +30,8 @@ pub proof fn powers_count_up(shuffle: Permutation, times: Int) {
   claim shuffle.power(0) == permutations.identity(shuffle.size())
   claim shuffle.power(times + 1) == shuffle.power(times).then(shuffle)
 }
+
+// A root that's returned, raised to its power, is exactly the original.
+pub proof fn root_is_exact(shuffle: Permutation, times: Int) {
+  claim if shuffle.root(times) returns root { root.power(times) == shuffle }
+}

@@ -82,3 +82,15 @@ proof fn power_is_rearrangement(base: [Int], times: Int, power: [Int]) {
     repeats_add(base, position, times, -times)
   }
 }
+
+proof fn stays_in_cycle(destinations: [Int], cycle: [Int], offset: Int, times: Int) {
+  require is_rearrangement(destinations), is_cycle(destinations, cycle), 0 <= offset < cycle.size
+  claim cycle.has(after_repeats(destinations, cycle[offset], times))
+
+  arithmetic.is_multiple(
+    times - (times % cycle.size + cycle.size),
+    times / cycle.size - 1,
+    cycle.size,
+  )
+  turns_cycle(destinations, cycle, offset, times % cycle.size + cycle.size, times)
+}

@@ -1,0 +1,68 @@
+// The number theory that powers and roots need.
+import big
+
+// Returns a remainder that's never negative.
+pub fn remainder(number: big.Integer, divisor: Int) -> Int {
+  require divisor > 0
+  claim 0 <= result < divisor and (number.value() - result) % divisor == 0
+
+  divide(number, divisor).remainder.to_int() else panic("a remainder is less than its divisor")
+}
+
+// Divides a number by one of its factors.
+pub fn without_factor(number: big.Integer, factor: Int) -> big.Integer {
+  require factor > 0
+  proved require number.value() % factor == 0
+  claim result.value() * factor == number.value()
+
+  divide(number, factor).quotient
+}
+
+fn divide(number: big.Integer, divisor: Int) -> big.Division {
+  require divisor > 0
+
+  number.div_rem_floor(big.Integer.from_int(divisor)) else panic("the divisor isn't 0")
+}
+
+// The greatest common divisor of a number and a modulus, and what to multiply the number by to get
+// it, under that modulus. If the divisor is 1, the multiplier is the number's inverse.
+pub data Common { divisor: Int, multiplier: Int }
+
+// The extended Euclidean algorithm.
+pub fn common(number: big.Integer, modulus: Int) -> Common {
+  require modulus > 0
+  claim 0 < result.divisor <= modulus and 0 <= result.multiplier < modulus
+  claim modulus % result.divisor == 0 and number.value() % result.divisor == 0
+  claim (result.multiplier * number.value() - result.divisor) % modulus == 0
+
+  var a = modulus, b = remainder(number, modulus), a_multiplier = 0, b_multiplier = 1
+
+  // `a` and `b` are always sums of multiples of the inputs, and the inputs are such sums of them.
+  spec n = number.value()
+  spec var laps = (1, (b - n) / modulus), modulus_parts = (1, 0), n_parts = ((n - b) / modulus, 1)
+  while b > 0 {
+    invariant 0 <= b < a <= modulus
+    invariant a == a_multiplier * n + laps.0 * modulus and b == b_multiplier * n + laps.1 * modulus
+    invariant modulus == modulus_parts.0 * a + modulus_parts.1 * b
+    invariant n == n_parts.0 * a + n_parts.1 * b
+    decreases b
+
+    quotient = a / b
+    (a, b) = (b, a - quotient * b)
+    (a_multiplier, b_multiplier) = (b_multiplier, a_multiplier - quotient * b_multiplier)
+    spec laps = (laps.1, laps.0 - quotient * laps.1)
+    spec modulus_parts = (modulus_parts.0 * quotient + modulus_parts.1, modulus_parts.0)
+    spec n_parts = (n_parts.0 * quotient + n_parts.1, n_parts.0)
+  }
+
+  multiplier = a_multiplier.floor_mod(modulus)
+  proof is_multiple(modulus, modulus_parts.0, a)
+  proof is_multiple(n, n_parts.0, a)
+  proof is_multiple(multiplier * n - a, -laps.0 - a_multiplier.floor_div(modulus) * n, modulus)
+  Common { divisor: a, multiplier }
+}
+
+pub proof fn is_multiple(number: Int, quotient: Int, divisor: Int) {
+  require divisor > 0, number == quotient * divisor
+  claim number % divisor == 0 and number / divisor == quotient
+}

@@ -1,0 +1,84 @@
+// Repeating a long cycle splits it into shorter ones of equal length, which we call its strands. So
+// a root is made by weaving cycles of equal length back together, and there's none if they can't be
+// shared out evenly.
+part of permutations
+
+// There's no root, since the permutation has `count` cycles of this length, and any power with the
+// given exponent has a multiple of `multiple_of`.
+pub data NoRoot { length: Int, count: Int, multiple_of: Int }
+
+NoRoot is Shown {
+  fn text(self) -> Text {
+    "there's no such root: the number of cycles of length {@length} is {@count}, and would have to be a multiple of {@multiple_of}"
+  }
+}
+
+// Returns a permutation that, repeated `times` times, gives this one. There may be others. As with
+// `power`, the number may be negative or 0.
+pub fn Permutation.root(self, times: Int) -> Permutation fails NoRoot {
+  claim if succeeds { is_power(result.destinations, times, @destinations) }
+
+  @big_root(big.Integer.from_int(times))
+}
+
+// The same as `root`, for a number of any size.
+pub fn Permutation.big_root(self, times: big.Integer) -> Permutation fails NoRoot {
+  claim if succeeds { is_power(result.destinations, times.value(), @destinations) }
+
+  index = @cycle_index()
+  var weaves = Map<Int, Weave>()
+  for length, cycles in index.by_length {
+    invariant every done, _ in index.by_length { _rest.has(done) or weaves.has(done) }
+    invariant every done, weave in weaves { weave.fits(done, index.count(done), times.value()) }
+
+    weaves[length] = plan_weave(length, cycles.size, times)
+  }
+
+  destinations = index.places.map(place => index.next_in_weave(place, weaves[place.length]))
+  proof weaving_makes_root(@destinations, index, weaves, times.value(), destinations)
+  Permutation { destinations }
+}
+
+// How to join the cycles of one length. The root moves an item to the same offset in the cycle
+// whose rank is `stride` higher. Past the last rank it starts over, and moves the item `turn`
+// further on. So `strands` repeats of the root turn each cycle by `turn`.
+data Weave { strands: Int, stride: Int, turn: Int }
+
+// Whether the weave uses all the cycles, and `times` repeats of it turn each one by exactly 1.
+spec fn Weave.fits(self, length: Int, count: Int, times: Int) -> Bool {
+  @strands > 0
+    and @stride > 0
+    and @strands * @stride == count
+    and 0 <= @turn < length
+    and times % @strands == 0
+    and (@turn * (times / @strands) - 1) % length == 0
+}
+
+fn plan_weave(length: Int, count: Int, times: big.Integer) -> Weave fails NoRoot {
+  require length > 0, count > 0
+  claim if succeeds { result.fits(length, count, times.value()) }
+
+  // Each factor that the exponent shares with the length multiplies the strands. What's left of the
+  // exponent then has an inverse, which is the turn.
+  var strands = 1, stride = count, rounds = copy times
+  loop {
+    invariant strands > 0 and stride > 0 and strands * stride == count
+    invariant rounds.value() * strands == times.value()
+    decreases stride
+
+    common = arithmetic.common(rounds, length)
+    proof arithmetic.is_multiple(times.value(), rounds.value(), strands)
+    if common.divisor == 1 { return Weave { strands, stride, turn: common.multiplier } }
+    strands *= common.divisor
+    if stride % common.divisor != 0 { fail NoRoot { length, count, multiple_of: strands } }
+    stride /= common.divisor
+    rounds = arithmetic.without_factor(rounds, common.divisor)
+  }
+}
+
+inline fn CycleIndex.next_in_weave(self, place: Place, weave: Weave) -> Int {
+  rank = place.rank + weave.stride
+  count = @count(place.length)
+  if rank < count { return @position_at(place.length, rank, place.offset) }
+  @position_at(place.length, rank - count, place.offset + weave.turn)
+}
