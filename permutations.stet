@@ -7,8 +7,8 @@ pub module
 import big
 import ./arithmetic
 
-part arrangements, cycles, cycle_index, notation, powers, roots, swaps
-part proofs/repeats, proofs/weaving
+part arrangements, cycles, cycle_index, notation, powers, relabeling, roots, swaps
+part proofs/matching, proofs/repeats, proofs/weaving
 
 // The item at position i moves to `destinations[i]`.
 pub type Permutation { pub readonly destinations: List<Int> }

@@ -35,3 +35,14 @@ pub proof fn powers_count_up(shuffle: Permutation, times: Int) {
 pub proof fn root_is_exact(shuffle: Permutation, times: Int) {
   claim if shuffle.root(times) returns root { root.power(times) == shuffle }
 }
+
+// A relabeling that's returned turns the one permutation into the other.
+pub proof fn relabeling_is_exact(shuffle: Permutation, target: Permutation) {
+  claim if shuffle.relabeling_to(target) is some(labels) { shuffle.relabeled(labels) == target }
+}
+
+// If any labels would do, then some are found.
+pub proof fn relabeling_is_found(shuffle: Permutation, labels: Permutation) {
+  require labels.size() == shuffle.size()
+  claim shuffle.relabeling_to(shuffle.relabeled(labels)) is not none
+}

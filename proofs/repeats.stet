@@ -94,3 +94,55 @@ proof fn stays_in_cycle(destinations: [Int], cycle: [Int], offset: Int, times: I
   )
   turns_cycle(destinations, cycle, offset, times % cycle.size + cycle.size, times)
 }
+
+spec fn CycleIndex.shares_cycle(self, a: Int, b: Int) -> Bool {
+  0 <= a < @places.size
+    and 0 <= b < @places.size
+    and @places[a].length == @places[b].length
+    and @places[a].rank == @places[b].rank
+}
+
+proof fn stays_in_indexed_cycle(destinations: [Int], index: CycleIndex, position: Int, times: Int) {
+  require is_rearrangement(destinations),
+    index.describes(destinations),
+    0 <= position < destinations.size
+  claim index.shares_cycle(position, after_repeats(destinations, position, times))
+
+  place = index.places[position]
+  stays_in_cycle(destinations, index.by_length[place.length][place.rank], place.offset, times)
+}
+
+proof fn reaches_along_cycle(destinations: [Int], index: CycleIndex, from: Int, to: Int) {
+  require is_rearrangement(destinations),
+    index.describes(destinations),
+    index.shares_cycle(from, to)
+  claim after_repeats(destinations, from, index.places[to].offset - index.places[from].offset) == to
+
+  place = index.places[from]
+  cycle = index.by_length[place.length][place.rank]
+  follows_cycle(destinations, cycle, place.offset)
+  follows_cycle(destinations, cycle, index.places[to].offset)
+  repeats_add(destinations, cycle[0], place.offset, index.places[to].offset - place.offset)
+}
+
+proof fn returns_after_whole_laps(
+  destinations: [Int],
+  index: CycleIndex,
+  position: Int,
+  times: Int,
+) {
+  require is_rearrangement(destinations),
+    index.describes(destinations),
+    0 <= position < destinations.size
+
+  spec place = index.places[position]
+  claim (after_repeats(destinations, position, times) == position) == (times % place.length == 0)
+
+  cycle = index.by_length[place.length][place.rank]
+  turn = if times % cycle.size < 0 { times % cycle.size + cycle.size } else { times % cycle.size }
+  laps = if times % cycle.size < 0 { times / cycle.size - 1 } else { times / cycle.size }
+  arithmetic.is_multiple(times - turn, laps, cycle.size)
+  turns_cycle(destinations, cycle, place.offset, turn, times)
+  turned = place.offset + turn
+  prove turned % cycle.size == if turned < cycle.size { turned } else { turned - cycle.size }
+}
