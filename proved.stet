@@ -46,3 +46,8 @@ pub proof fn relabeling_is_found(shuffle: Permutation, labels: Permutation) {
   require labels.size() == shuffle.size()
   claim shuffle.relabeling_to(shuffle.relabeled(labels)) is not none
 }
+
+// Whatever was made by repeating a permutation has a root.
+pub proof fn root_is_found(shuffle: Permutation, times: Int) {
+  claim shuffle.power(times).root(times) succeeds
+}

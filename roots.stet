@@ -17,6 +17,7 @@ NoRoot is Shown {
 // `power`, the number may be negative or 0.
 pub fn Permutation.root(self, times: Int) -> Permutation fails NoRoot {
   claim if succeeds { is_power(result.destinations, times, @destinations) }
+  claim if fails { has_no_root(@destinations, times) }
 
   @big_root(big.Integer.from_int(times))
 }
@@ -24,6 +25,7 @@ pub fn Permutation.root(self, times: Int) -> Permutation fails NoRoot {
 // The same as `root`, for a number of any size.
 pub fn Permutation.big_root(self, times: big.Integer) -> Permutation fails NoRoot {
   claim if succeeds { is_power(result.destinations, times.value(), @destinations) }
+  claim if fails { has_no_root(@destinations, times.value()) }
 
   index = @cycle_index()
   var weaves = Map<Int, Weave>()
@@ -31,12 +33,23 @@ pub fn Permutation.big_root(self, times: big.Integer) -> Permutation fails NoRoo
     invariant every done, _ in index.by_length { _rest.has(done) or weaves.has(done) }
     invariant every done, weave in weaves { weave.fits(done, index.count(done), times.value()) }
 
-    weaves[length] = plan_weave(length, cycles.size, times)
+    weaves[length] = plan_weave(length, cycles.size, times) catch refusal {
+      prove has_no_root(@destinations, times.value()) by {
+        uneven_count_has_no_root(@destinations, index, length, times.value(), refusal.multiple_of)
+      }
+
+      fail refusal
+    }
   }
 
   destinations = index.places.map(place => index.next_in_weave(place, weaves[place.length]))
   proof weaving_makes_root(@destinations, index, weaves, times.value(), destinations)
   Permutation { destinations }
+}
+
+// Whether no permutation at all gives this one when it's repeated `times` times.
+pub spec fn has_no_root(destinations: [Int], times: Int) -> Bool {
+  every root: Permutation { not is_power(root.destinations, times, destinations) }
 }
 
 // How to join the cycles of one length. The root moves an item to the same offset in the cycle
@@ -57,6 +70,9 @@ spec fn Weave.fits(self, length: Int, count: Int, times: Int) -> Bool {
 fn plan_weave(length: Int, count: Int, times: big.Integer) -> Weave fails NoRoot {
   require length > 0, count > 0
   claim if succeeds { result.fits(length, count, times.value()) }
+  claim if fails NoRoot { multiple_of, .. } {
+    are_strands_needed(multiple_of, length, times.value()) and count % multiple_of != 0
+  }
 
   // Each factor that the exponent shares with the length multiplies the strands. What's left of the
   // exponent then has an inverse, which is the turn.
@@ -64,11 +80,13 @@ fn plan_weave(length: Int, count: Int, times: big.Integer) -> Weave fails NoRoot
   loop {
     invariant strands > 0 and stride > 0 and strands * stride == count
     invariant rounds.value() * strands == times.value()
+    invariant are_strands_needed(strands, length, times.value())
     decreases stride
 
     common = arithmetic.common(rounds, length)
     proof arithmetic.is_multiple(times.value(), rounds.value(), strands)
     if common.divisor == 1 { return Weave { strands, stride, turn: common.multiplier } }
+    proof more_strands_needed(strands, common.divisor, length, times.value(), stride)
     strands *= common.divisor
     if stride % common.divisor != 0 { fail NoRoot { length, count, multiple_of: strands } }
     stride /= common.divisor
