@@ -45,9 +45,21 @@ pub fn common(number: big.Integer, modulus: Int) -> Common {
     invariant a == a_multiplier * n + laps.0 * modulus and b == b_multiplier * n + laps.1 * modulus
     invariant modulus == modulus_parts.0 * a + modulus_parts.1 * b
     invariant n == n_parts.0 * a + n_parts.1 * b
+
+    // The multipliers are those parts of the modulus with opposite signs, so they can't overflow.
+    invariant 0 < modulus_parts.0 <= modulus and 0 <= modulus_parts.1 <= modulus
+    invariant (b_multiplier == modulus_parts.0 and a_multiplier == -modulus_parts.1)
+      or (b_multiplier == -modulus_parts.0 and a_multiplier == modulus_parts.1)
     decreases b
 
     quotient = a / b
+    prove modulus_parts.0 * quotient + modulus_parts.1 <= modulus by {
+      next_part = modulus_parts.0 * quotient + modulus_parts.1
+      prove modulus == next_part * b + modulus_parts.0 * (a - quotient * b)
+      mul_nonnegative(modulus_parts.0, a - quotient * b)
+      mul_monotonic(1, b, next_part)
+    }
+
     (a, b) = (b, a - quotient * b)
     (a_multiplier, b_multiplier) = (b_multiplier, a_multiplier - quotient * b_multiplier)
     spec laps = (laps.1, laps.0 - quotient * laps.1)

@@ -4,6 +4,8 @@
 
 pub module
 
+must only panic explicitly
+
 import big
 import ./arithmetic
 

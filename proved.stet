@@ -51,3 +51,12 @@ pub proof fn relabeling_is_found(shuffle: Permutation, labels: Permutation) {
 pub proof fn root_is_found(shuffle: Permutation, times: Int) {
   claim shuffle.power(times).root(times) succeeds
 }
+
+// Any exponent gets an answer or a refusal.
+pub fn power_and_root_finish(shuffle: Permutation, times: Int) {
+  claim never panics except ["deep recursion"]
+  claim terminates
+
+  _ = shuffle.power(times)
+  _ = shuffle.root(times) catch _ { return }
+}

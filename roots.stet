@@ -33,6 +33,7 @@ pub fn Permutation.big_root(self, times: big.Integer) -> Permutation fails NoRoo
     invariant every done, _ in index.by_length { _rest.has(done) or weaves.has(done) }
     invariant every done, weave in weaves { weave.fits(done, index.count(done), times.value()) }
 
+    proof cycles_fit(@destinations, index, length)
     weaves[length] = plan_weave(length, cycles.size, times) catch refusal {
       prove has_no_root(@destinations, times.value()) by {
         uneven_count_has_no_root(@destinations, index, length, times.value(), refusal.multiple_of)
@@ -69,6 +70,7 @@ spec fn Weave.fits(self, length: Int, count: Int, times: Int) -> Bool {
 
 fn plan_weave(length: Int, count: Int, times: big.Integer) -> Weave fails NoRoot {
   require length > 0, count > 0
+  proved require count * length <= Int.max_value()
   claim if succeeds { result.fits(length, count, times.value()) }
   claim if fails NoRoot { multiple_of, .. } {
     are_strands_needed(multiple_of, length, times.value()) and count % multiple_of != 0
@@ -87,6 +89,12 @@ fn plan_weave(length: Int, count: Int, times: big.Integer) -> Weave fails NoRoot
     proof arithmetic.is_multiple(times.value(), rounds.value(), strands)
     if common.divisor == 1 { return Weave { strands, stride, turn: common.multiplier } }
     proof more_strands_needed(strands, common.divisor, length, times.value(), stride)
+    prove strands * common.divisor <= count * length by {
+      mul_monotonic(1, stride, strands)
+      mul_monotonic(strands, count, length)
+      mul_monotonic(common.divisor, length, strands)
+    }
+
     strands *= common.divisor
     if stride % common.divisor != 0 { fail NoRoot { length, count, multiple_of: strands } }
     stride /= common.divisor

@@ -167,3 +167,23 @@ proof fn rounds_agree(
     }
   }
 }
+
+// The cycles of one length don't overlap, so they can't have more items than there are positions.
+proof fn cycles_fit(destinations: [Int], index: CycleIndex, length: Int) {
+  require index.describes(destinations), index.count(length) > 0
+  claim index.count(length) * length <= destinations.size
+
+  cycles = index.by_length[length]
+  slots = range_list(0, cycles.size * length)
+  prove length > 0 by { prove cycles[0].size == length }
+  prove every slot in slots { 0 <= slot / length < cycles.size } by {
+    quotient_bound(slot, length, cycles.size)
+  }
+
+  positions = slots.map(slot => cycles[slot / length][slot % length])
+  prove every slot, position in positions {
+    index.is_at(position, length, slot / length, slot % length)
+  }
+
+  pigeonhole_in_range(positions, position => position, 0, destinations.size)
+}
