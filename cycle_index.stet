@@ -17,6 +17,7 @@ fn Permutation.cycle_index(self) -> CycleIndex {
 
   var index = CycleIndex { by_length: Map(), places: List.filled(@size(), unvisited) }
   for start in 0..@size() {
+    // The index has whole cycles, which cover at least the positions before this one.
     invariant index.is_right_so_far(@destinations)
     invariant every position in 0..start { index.places[position] != unvisited }
 

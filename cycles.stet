@@ -13,11 +13,7 @@ pub fn from_cycles(size: Size, cycles: [List<Int>]) -> Permutation fails BadPosi
     invariant is_rearrangement(destinations)
 
     // Each swap points one position at the next, and hands the cycle's start along to that one.
-    for i in 1..cycle.size {
-      invariant is_rearrangement(destinations)
-
-      destinations.swap(cycle[i - 1], cycle[i])
-    }
+    for i in 1..cycle.size { destinations.swap(cycle[i - 1], cycle[i]) }
   }
 
   Permutation { destinations }

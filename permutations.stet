@@ -77,11 +77,7 @@ pub fn Permutation.sources(self) -> List<Int> {
 
   proof fills_every_position(@destinations)
   var sources = List.filled(@size(), 0)
-  for from, to in @destinations {
-    invariant every i in 0..from { sources[@destinations[i]] == i }
-
-    sources[to] = from
-  }
+  for from, to in @destinations { sources[to] = from }
 
   sources
 }
@@ -124,10 +120,7 @@ fn check_positions(positions: [Int], size: Size) fails BadPosition {
   claim succeeds == are_different_positions(positions, size)
 
   var is_taken = List.filled(size, false)
-  for at, position in positions {
-    invariant are_different_positions(positions[..at], size)
-    invariant every i, taken in is_taken { taken == positions[..at].has(i) }
-
+  for position in positions {
     if not (0 <= position < size) { fail :out_of_range(position) }
     if is_taken[position] { fail :repeated(position) }
     is_taken[position] = true

@@ -32,10 +32,6 @@ pub fn Permutation.relabeling_to(self, target: Permutation) -> Permutation? {
 
   // The sizes are equal, so if the target is short of no length, it has none to spare either.
   for length, cycles in index.by_length {
-    invariant every done, _ in index.by_length {
-      _rest.has(done) or index.count(done) <= target_index.count(done)
-    }
-
     if cycles.size > target_index.count(length) {
       prove every labels: Permutation {
         if relabels(labels.destinations, @destinations, target.destinations) { false }

@@ -82,18 +82,14 @@ fn plan_weave(length: Int, count: Int, times: big.Integer) -> Weave fails NoRoot
   loop {
     invariant strands > 0 and stride > 0 and strands * stride == count
     invariant rounds.value() * strands == times.value()
+
+    // No root could do with fewer strands, which is what makes a refusal right.
     invariant are_strands_needed(strands, length, times.value())
     decreases stride
 
     common = arithmetic.common(rounds, length)
-    proof arithmetic.is_multiple(times.value(), rounds.value(), strands)
     if common.divisor == 1 { return Weave { strands, stride, turn: common.multiplier } }
     proof more_strands_needed(strands, common.divisor, length, times.value(), stride)
-    prove strands * common.divisor <= count * length by {
-      mul_monotonic(1, stride, strands)
-      mul_monotonic(strands, count, length)
-      mul_monotonic(common.divisor, length, strands)
-    }
 
     strands *= common.divisor
     if stride % common.divisor != 0 { fail NoRoot { length, count, multiple_of: strands } }

@@ -13,7 +13,6 @@ pub fn from_swaps(size: Size, swaps: [(Int, Int)]) -> Permutation fails BadPosit
 
   var sources = List.filled_by(size, i => i)
   for at, (a, b) in swaps {
-    invariant is_rearrangement(sources)
     invariant every i, from in sources { after_swaps(swaps[..at], from) == i }
 
     if not (0 <= a < size) { fail :out_of_range(a) }
@@ -34,9 +33,7 @@ pub fn Permutation.swaps(self) -> List<(Int, Int)> {
   var destinations = copy @destinations, sources = @sources(), swaps = List<(Int, Int)>()
   for at in 0..@size() {
     invariant every i, to in destinations { sources.get(to) == i }
-    invariant every i, from in sources { destinations.get(from) == i }
     invariant every i in 0..at { destinations[i] == i }
-    invariant every swap in swaps { 0 <= swap.0 < swap.1 < @size() }
     invariant every i, to in @destinations { destinations.get(after_swaps(swaps, i)) == to }
 
     from = sources[at]

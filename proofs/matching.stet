@@ -16,7 +16,6 @@ proof fn same_places_relabel(
 
   claim relabels(labels, original, target)
 
-  prove is_rearrangement(labels)
   prove every from, to in original { labels[to] == target[labels[from]] } by {
     moves_to_next_place(original, index, from)
     moves_to_next_place(target, target_index, labels[from])
@@ -29,8 +28,6 @@ proof fn moves_to_next_place(destinations: [Int], index: CycleIndex, position: I
   spec place = index.places[position]
   spec next = if place.offset + 1 == place.length { 0 } else { place.offset + 1 }
   claim index.is_at(destinations[position], place.length, place.rank, next)
-
-  prove destinations[position] == index.by_length[place.length][place.rank][next]
 }
 
 proof fn relabeling_keeps_count(
@@ -126,6 +123,7 @@ proof fn relabeling_keeps_cycles(
     relabels_repeats(labels, original, target, a, times)
     stays_in_indexed_cycle(target, target_index, labels[a], times)
   } else if target_index.shares_cycle(labels[a], labels[b]) {
+    // The same argument, from the target back to the original.
     times = target_index.places[labels[b]].offset - target_index.places[labels[a]].offset
     reaches_along_cycle(target, target_index, labels[a], labels[b])
     relabels_repeats(labels, original, target, a, times)
@@ -149,7 +147,6 @@ proof fn relabeling_keeps_length(
   shorter = min(index.places[position].length, target_index.places[labels[position]].length)
   relabels_repeats(labels, original, target, position, shorter)
   returns_after_whole_laps(original, index, position, shorter)
-  returns_after_whole_laps(target, target_index, labels[position], shorter)
 }
 
 proof fn relabels_repeats(
@@ -175,6 +172,5 @@ proof fn relabels_repeats(
       if times > 0 { times - 1 } else { times + 1 },
     )
     one_more_repeat(original, position, earlier)
-    one_more_repeat(target, labels[position], earlier)
   }
 }

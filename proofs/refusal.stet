@@ -23,15 +23,6 @@ proof fn more_strands_needed(strands: Int, factor: Int, length: Int, times: Int,
   require 2 <= factor <= length, length % factor == 0, times / strands % factor == 0, stride > 0
   claim are_strands_needed(strands * factor, length, times)
   claim if stride % factor != 0 { strands * stride % (strands * factor) != 0 }
-
-  arithmetic.is_multiple(times, times / strands / factor, strands * factor)
-  arithmetic.is_multiple(strands * factor, strands, factor)
-  division_is_unique(
-    strands * stride,
-    strands * factor,
-    stride / factor,
-    strands * (stride % factor),
-  )
 }
 
 proof fn uneven_count_has_no_root(
@@ -90,7 +81,6 @@ proof fn root_relabels_its_power(root: [Int], times: Int, power: [Int]) {
 
   prove every from, to in power { root[to] == power[root[from]] } by {
     one_more_repeat(root, from, times)
-    one_more_repeat(root, from, 0)
     repeats_add(root, from, 1, times)
   }
 }
@@ -189,23 +179,19 @@ proof fn takes_one_more_factor(
   power_of_power_repeats(root, times, power, position, turn)
   repeats_add(root, position, steps, -turn * times)
   repeats_add(root, position, turn * times, -turn * times)
-  prove after_repeats(root, position, steps - turn * times) == position
 
   // So does `rounds` times that difference, which is a whole number of repeats of the power.
   rounds = times / (strands * factor) * factor
   whole = steps / strands - turn * rounds
   prove rounds * (steps - turn * times) == whole * times
   laps_return(root, position, steps - turn * times, rounds)
+
+  // So `whole` repeats of the power bring it back too, and must be whole laps of its cycle.
   power_of_power_repeats(root, times, power, position, whole)
   returns_after_whole_laps(power, index, position, whole)
 
   // The factor divides both `whole` and `rounds`, so it divides `steps / strands`.
   prove whole % length == 0
-  arithmetic.is_multiple(
-    steps,
-    whole / length * (length / factor) + turn * (times / (strands * factor)),
-    strands * factor,
-  )
 }
 
 proof fn power_of_power_repeats(
@@ -229,7 +215,6 @@ proof fn power_of_power_repeats(
       position,
       if repeats > 0 { repeats - 1 } else { repeats + 1 },
     )
-    one_more_repeat(power, position, earlier)
     repeats_add(root, position, earlier * times, times)
   }
 }
@@ -287,14 +272,8 @@ proof fn rest_of_ring_adds_up(next: [Int], strands: Int, is_left: [Bool], start:
 
   claim (is_left.count(left => left) + steps) % strands == 0
 
-  fills_every_position(next)
   if current == start {
     rings_add_up(next, strands, is_left)
-    arithmetic.is_multiple(
-      is_left.count(left => left) + steps,
-      is_left.count(left => left) / strands + steps / strands,
-      strands,
-    )
   } else {
     rest_of_ring_adds_up(next, strands, is_left.with_item_at(current, false), start, steps + 1)
   }

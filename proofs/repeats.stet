@@ -23,10 +23,7 @@ proof fn repeats_add(destinations: [Int], position: Int, first: Int, second: Int
 
   one_more_repeat(destinations, position, first)
   if second != 0 {
-    earlier = if second > 0 { second - 1 } else { second }
     repeats_add(destinations, position, first, if second > 0 { second - 1 } else { second + 1 })
-    one_more_repeat(destinations, after_repeats(destinations, position, first), earlier)
-    one_more_repeat(destinations, position, first + earlier)
   }
 }
 
@@ -63,10 +60,7 @@ proof fn turns_cycle(destinations: [Int], cycle: [Int], offset: Int, turn: Int, 
 
   end = (offset + turn) % cycle.size
   laps = (times - turn) / cycle.size + (offset + turn) / cycle.size
-  prove offset + times == laps * cycle.size + end
-  follows_cycle(destinations, cycle, offset)
   follows_cycle(destinations, cycle, end)
-  follows_cycle(destinations, cycle, cycle.size)
   laps_return(destinations, cycle[0], cycle.size, laps)
   repeats_add(destinations, cycle[0], offset, times)
   repeats_add(destinations, cycle[0], laps * cycle.size, end)
@@ -87,11 +81,6 @@ proof fn stays_in_cycle(destinations: [Int], cycle: [Int], offset: Int, times: I
   require is_rearrangement(destinations), is_cycle(destinations, cycle), 0 <= offset < cycle.size
   claim cycle.has(after_repeats(destinations, cycle[offset], times))
 
-  arithmetic.is_multiple(
-    times - (times % cycle.size + cycle.size),
-    times / cycle.size - 1,
-    cycle.size,
-  )
   turns_cycle(destinations, cycle, offset, times % cycle.size + cycle.size, times)
 }
 
@@ -121,7 +110,6 @@ proof fn reaches_along_cycle(destinations: [Int], index: CycleIndex, from: Int, 
   place = index.places[from]
   cycle = index.by_length[place.length][place.rank]
   follows_cycle(destinations, cycle, place.offset)
-  follows_cycle(destinations, cycle, index.places[to].offset)
   repeats_add(destinations, cycle[0], place.offset, index.places[to].offset - place.offset)
 }
 
@@ -140,8 +128,6 @@ proof fn returns_after_whole_laps(
 
   cycle = index.by_length[place.length][place.rank]
   turn = if times % cycle.size < 0 { times % cycle.size + cycle.size } else { times % cycle.size }
-  laps = if times % cycle.size < 0 { times / cycle.size - 1 } else { times / cycle.size }
-  arithmetic.is_multiple(times - turn, laps, cycle.size)
   turns_cycle(destinations, cycle, place.offset, turn, times)
   turned = place.offset + turn
   prove turned % cycle.size == if turned < cycle.size { turned } else { turned - cycle.size }

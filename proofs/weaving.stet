@@ -40,7 +40,6 @@ proof fn weaving_makes_root(
     prove every offset, member in cycle {
       after_repeats(root, member, weave.strands) == after_repeats(power, member, weave.turn)
     } by {
-      prove index.is_at(member, place.length, place.rank, offset)
       one_round_turns(power, index, weaves, times, root, member)
     }
 
@@ -67,7 +66,6 @@ proof fn one_round_turns(
   turned = place.offset + weave.turn
   offset = if turned < place.length { turned } else { turned - place.length }
   follows_weave(power, index, weaves, times, root, position, weave.strands)
-  prove after_repeats(root, position, weave.strands) == cycle[offset]
   turns_cycle(power, cycle, place.offset, weave.turn, weave.turn)
   prove turned % cycle.size == offset
 }
@@ -90,10 +88,8 @@ proof fn all_rounds_move_once(
   claim after_repeats(root, cycle[offset], times) == power[cycle[offset]]
 
   rounds = times / weave.strands
-  prove rounds * weave.strands == times
   rounds_agree(root, weave.strands, power, weave.turn, cycle, offset, rounds)
   turns_cycle(power, cycle, offset, 1, rounds * weave.turn)
-  turns_cycle(power, cycle, offset, 1, 1)
 }
 
 proof fn follows_weave(
@@ -117,7 +113,6 @@ proof fn follows_weave(
 
   if steps > 0 {
     follows_weave(power, index, weaves, times, root, position, steps - 1)
-    mul_monotonic(steps, weave.strands, weave.stride)
   }
 }
 
@@ -175,10 +170,6 @@ proof fn cycles_fit(destinations: [Int], index: CycleIndex, length: Int) {
 
   cycles = index.by_length[length]
   slots = range_list(0, cycles.size * length)
-  prove length > 0 by { prove cycles[0].size == length }
-  prove every slot in slots { 0 <= slot / length < cycles.size } by {
-    quotient_bound(slot, length, cycles.size)
-  }
 
   positions = slots.map(slot => cycles[slot / length][slot % length])
   prove every slot, position in positions {
