@@ -12,3 +12,13 @@
 5. I'm refused a root only if there isn't one.
 6. The swaps, the cycles and the cycle notation that I'm given all rebuild the same permutation.
 7. A relabeling that I'm given turns the one permutation into the other, and I'm refused one only if there isn't one.
+
+## Other rules
+- Cycles that share a position are refused and not multiplied, since books disagree on which would be applied first.
+- Cycles of one position or none are accepted and do nothing, and so is a swap of a position with itself. Blank text parses as the identity, which prints as `()`.
+- Cycles are listed and printed with each one's lowest position first, in order of those positions.
+- The exponent of a root may be negative or 0. Only the identity has a 0th root.
+- Where several roots or relabelings would do, the same input always gets the same one. It needn't be the one that moves the fewest items.
+- `NoRoot` names one cycle length that rules a root out, though there may be others. Its `multiple_of` is necessary, but a count that meets it may still be refused for a larger one.
+- `relabeling_to` returns none for a permutation of another size, and doesn't fail.
+- In cycle notation, a number that's too large for an Int is `BadNotation`, and not `BadPosition`.

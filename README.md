@@ -1,2 +1,77 @@
 # permutations
-Rearrangements as values, for Stet programs. SPEC.md says what the package is for.
+Rearrangements as values, for Stet programs. Build one from positions, cycles, swaps or two arrangements, and then apply it, compose it, invert it, or take its powers and roots.
+
+Add the package to your project with `stet add PATH/TO/THIS/FOLDER local/permutations`, and import it:
+
+```stet
+import local/permutations
+
+fn main() {
+  reorder = permutations.between(["id", "name", "city"], ["city", "id", "name"])
+  row = reorder.apply(["7", "Ada", "London"])
+  Console.print(row.join(" "))  // London 7 Ada
+  Console.print(reorder.inverse().apply(row).join(" "))  // 7 Ada London
+
+  shuffle = permutations.parse(7, "(0 1)(2 3)(4 5 6)")
+  Console.print("{shuffle.power(1_000_000_000_000)}")  // (4 5 6)
+
+  half = shuffle.root(2)  // This fails with NoRoot if there isn't one.
+  Console.print("{half}")  // (0 2 1 3)(4 6 5)
+  Console.print("{half.then(half) == shuffle}")  // true
+}
+```
+
+demo/main.stet is a longer example, with columns, cards and wires. Build it with `stet build demo/main.stet -o tmp/demo`.
+
+## Conventions
+- Positions count from 0, in cycle notation too. `(0 1 2)` moves the item at 0 to 1, the one at 1 to 2, and the one at 2 to 0.
+- `a.then(b)` applies `a` first. Swaps are made from first to last.
+- A permutation has a size. Using it with a list or a permutation of another size fails with `SizeMismatch`.
+- Permutations can be compared with `==`, and used as keys. They print in cycle notation.
+
+## Calls
+| To build one | From | Fails with |
+|-|-|-|
+| `identity(size)` | Nothing. It moves no item. | |
+| `from_destinations([2, 0, 1])` | Where each item goes. Here item 0 goes last. | `BadPosition` |
+| `from_sources([2, 0, 1])` | Where each item comes from. Here item 2 comes first. | `BadPosition` |
+| `from_cycles(size, [[0, 1], [2, 4, 3]])` | Cycles that don't overlap. | `BadPosition` |
+| `parse(size, "(0 1)(2 4 3)")` | The same, as text. Commas are allowed. | `BadNotation`, `BadPosition` |
+| `from_swaps(size, [(0, 1), (1, 2)])` | Swaps, which may overlap. | `BadPosition` |
+| `between(before, after)` | Two arrangements of the same distinct items. | `SizeMismatch`, `BadArrangement` |
+
+| On a permutation `p` | Returns |
+|-|-|
+| `p.apply(items)` | A rearranged copy of the items. |
+| `p.then(q)`, `p.inverse()` | `p` followed by `q`, and the permutation that undoes `p`. |
+| `p.power(times)` | `p` repeated, or its inverse if `times` is negative. `big_power` takes a `big.Integer`. |
+| `p.root(times)` | A permutation whose `power(times)` is `p`. If there's none, it fails with a `NoRoot` that names the cycles at fault. `big_root` takes a `big.Integer`. |
+| `p.order()` | The fewest repeats that bring every item back, as a `big.Integer`. |
+| `p.swaps()`, `p.parity()` | The fewest swaps that make `p`, and whether their number is `:even` or `:odd`. |
+| `p.cycles()` | The cycles of the positions that move. |
+| `p.cycle_of(position)` | The cycle that starts there. It panics if the position is out of range. |
+| `p.cycle_lengths()` | The lengths, longest first, with a 1 for each position that doesn't move. |
+| `p.relabeled(labels)` | `p` with each position in its cycles renamed by `labels`. |
+| `p.relabeling_to(q)` | Labels that turn `p` into `q`, or none if their cycle lengths differ. |
+| `p.size()`, `p.destinations`, `p.sources()` | Its size, and its positions in either form. |
+
+Time and memory grow in proportion to the size, and hardly at all with the exponent. A power or a root of ten million randomly shuffled items takes about two seconds.
+
+## What's proved
+- A permutation never loses an item or repeats one. A list of positions is accepted exactly when it has each position once.
+- Applying a permutation and then its inverse restores any list of its size, and `a.then(b)` has the effect of `a` followed by `b`.
+- A power is the same as repeating the permutation one time after another, for an exponent of any size or sign.
+- A root that's returned, raised to its power, is exactly the original. A root is refused only if no permutation at all would do.
+- `between` succeeds exactly for two arrangements of the same distinct items, and its answer turns the first into the second.
+- A permutation's swaps rebuild it.
+- A relabeling that's returned turns the one permutation into the other, and none is returned only if there isn't one.
+- No index or sum in the package goes out of range, apart from a bad position given to `cycle_of`. `power` and `root` finish without a panic, given enough memory and stack.
+
+`apply` and `between` are generic, and their proofs are checked for lists of Text. proved.stet states the laws about several calls, and proofs/ has the lemmas.
+
+## What's only tested
+- That `from_cycles`, `cycles`, `parse` and printing follow the cycles as written, and rebuild the same permutation.
+- `cycle_lengths`, `order` and `parity`, and that no fewer swaps would do.
+- The details in each failure, and its message.
+
+The tests compare with slow models on every permutation of up to five or six items, and also use random ones and ones of 200,000 items.
