@@ -5,15 +5,29 @@ part of permutations
 // Returns the permutation that has these cycles, and leaves the other positions alone. No position
 // may be in two cycles, since books disagree on which of the two would be applied first.
 pub fn from_cycles(size: Size, cycles: [List<Int>]) -> Permutation fails BadPosition {
-  claim if succeeds { result.size() == size }
+  claim succeeds == are_separate(cycles, size)
+  claim if succeeds {
+    result.size() == size and is_made_of(result.destinations, cycles)
+  }
 
+  proof separate_when_joined(cycles, size)
   check_positions(cycles.flat_map(cycle => cycle), size)
   var destinations = List.filled_by(size, i => i)
-  for cycle in cycles {
-    invariant is_rearrangement(destinations)
+  for at, cycle in cycles {
+    invariant is_rearrangement(destinations) and is_made_of(destinations, cycles[..at])
 
     // Each swap points one position at the next, and hands the cycle's start along to that one.
-    for i in 1..cycle.size { destinations.swap(cycle[i - 1], cycle[i]) }
+    spec before = destinations
+    prove every position in cycle { before[position] == position }
+    for i in 1..cycle.size {
+      invariant is_rearrangement(destinations)
+      invariant cycle.is_empty() or is_cycle(destinations, cycle[..i])
+      invariant every position, to in destinations {
+        to == before[position] or cycle.first_items(i).has(position)
+      }
+
+      destinations.swap(cycle[i - 1], cycle[i])
+    }
   }
 
   Permutation { destinations }
@@ -67,4 +81,21 @@ pub spec fn is_path(destinations: [Int], path: [Int]) -> Bool {
 // Whether this is a path that leads back to its start.
 pub spec fn is_cycle(destinations: [Int], cycle: [Int]) -> Bool {
   is_path(destinations, cycle) and destinations[cycle[cycle.size - 1]] == cycle[0]
+}
+
+// Whether the cycles only have positions in `0..size`, and none is given twice.
+pub spec fn are_separate(cycles: [List<Int>], size: Int) -> Bool {
+  every at, cycle in cycles {
+    are_different_positions(cycle, size) and every earlier in 0..at {
+      every position in cycle { not cycles[earlier].has(position) }
+    }
+  }
+}
+
+// Whether a permutation moves its items round each of these cycles, and moves no others.
+pub spec fn is_made_of(destinations: [Int], cycles: [List<Int>]) -> Bool {
+  (every cycle in cycles { cycle.is_empty() or is_cycle(destinations, cycle) })
+    and every position, to in destinations {
+      to == position or any cycle in cycles { cycle.has(position) }
+    }
 }

@@ -10,7 +10,7 @@ import big
 import ./arithmetic
 
 part arrangements, cycles, cycle_index, notation, powers, relabeling, roots, swaps
-part proofs/matching, proofs/refusal, proofs/repeats, proofs/weaving
+part proofs/listing, proofs/matching, proofs/refusal, proofs/repeats, proofs/weaving
 
 // The item at position i moves to `destinations[i]`.
 pub type Permutation { pub readonly destinations: List<Int> }
