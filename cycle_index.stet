@@ -13,12 +13,12 @@ const unvisited = Place { length: 0, rank: 0, offset: 0 }
 
 // Each cycle starts at its lowest position, and those of one length are in order of their starts.
 fn Permutation.cycle_index(self) -> CycleIndex {
-  claim result.describes(@destinations)
+  claim result.describes(@destinations) and result.starts_lowest()
 
   var index = CycleIndex { by_length: Map(), places: List.filled(@size(), unvisited) }
   for start in 0..@size() {
     // The index has whole cycles, which cover at least the positions before this one.
-    invariant index.is_right_so_far(@destinations)
+    invariant index.is_right_so_far(@destinations) and index.starts_lowest()
     invariant every position in 0..start { index.places[position] != unvisited }
 
     if index.places[start] == unvisited { index.add(@cycle_of(start), proof_only(@destinations)) }
@@ -30,7 +30,9 @@ fn Permutation.cycle_index(self) -> CycleIndex {
 fn CycleIndex.add(edit self, take cycle: List<Int>, destinations: ProofOnly<List<Int>>) {
   proved require @is_right_so_far(destinations) and is_cycle(destinations, cycle)
   proved require @places[cycle[0]] == unvisited
-  claim @is_right_so_far(destinations)
+  proved require @starts_lowest()
+    and every position in 0..cycle[0] { @places[position] != unvisited }
+  claim @is_right_so_far(destinations) and @starts_lowest()
   claim every position, place in @places {
     if (old cycle).has(position) or (old @places)[position] != unvisited { place != unvisited }
   }
@@ -79,6 +81,14 @@ spec fn CycleIndex.is_right_so_far(self, destinations: [Int]) -> Bool {
           and place.offset < place.length
           and @by_length[place.length][place.rank].get(place.offset) == position)
     }
+}
+
+spec fn CycleIndex.starts_lowest(self) -> Bool {
+  every _, cycles in @by_length {
+    every cycle in cycles {
+      every position in cycle { cycle[0] <= position }
+    }
+  }
 }
 
 spec fn CycleIndex.is_at(self, position: Int, length: Int, rank: Int, offset: Int) -> Bool {

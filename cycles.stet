@@ -55,10 +55,16 @@ pub fn Permutation.cycle_of(self, position: Int) -> List<Int> {
 // Returns the cycles of the positions that move. Each starts at its lowest position, and they're in
 // order of their starts.
 pub fn Permutation.cycles(self) -> List<List<Int>> {
+  claim is_made_of(@destinations, result) and are_separate(result, @size())
+  claim are_in_standard_form(result)
+
   index = @cycle_index()
-  index.places
+  cycles = index.places
     .filter(place => place.offset == 0 and place.length > 1)
     .map(place => index.by_length[place.length][place.rank])
+  proof starts_list_cycles(@destinations, index, @size())
+  prove index.places[..@size()] == index.places
+  cycles
 }
 
 // Returns the length of each cycle, longest first. A position that doesn't move counts as a cycle
@@ -98,4 +104,12 @@ pub spec fn is_made_of(destinations: [Int], cycles: [List<Int>]) -> Bool {
     and every position, to in destinations {
       to == position or any cycle in cycles { cycle.has(position) }
     }
+}
+
+// Whether each cycle moves something and starts at its lowest position, and they're in order of
+// their starts.
+pub spec fn are_in_standard_form(cycles: [List<Int>]) -> Bool {
+  (every cycle in cycles {
+    cycle.size > 1 and every position in cycle { cycle[0] <= position }
+  }) and every at in 1..cycles.size { cycles[at - 1][0] < cycles[at][0] }
 }

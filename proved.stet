@@ -24,6 +24,11 @@ pub proof fn swaps_rebuild(shuffle: Permutation) {
   claim permutations.from_swaps(shuffle.size(), shuffle.swaps()) == shuffle
 }
 
+// A permutation's cycles rebuild it.
+pub proof fn cycles_rebuild(shuffle: Permutation) {
+  claim permutations.from_cycles(shuffle.size(), shuffle.cycles()) == shuffle
+}
+
 // No repeats change nothing, and each further one applies the permutation once more.
 pub proof fn powers_count_up(shuffle: Permutation, times: Int) {
   require 0 <= times < Int.max_value()
