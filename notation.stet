@@ -29,13 +29,31 @@ Permutation is Shown {
 // Reads cycle notation, in which spaces or commas separate the positions. It needs the size, since
 // the notation leaves out the positions that don't move.
 pub fn parse(size: Size, text: Str) -> Permutation fails BadNotation | BadPosition {
-  claim if succeeds { result.size() == size }
+  claim if cycles_written(text.bytes, 0) returns written {
+    if are_separate(written, size) {
+      succeeds and result.size() == size and is_made_of(result.destinations, written)
+    } else {
+      fails BadPosition
+    }
+  }
+
+  claim if cycles_written(text.bytes, 0) fails mistake {
+    fails BadNotation { at } and at == mistake.at
+  }
 
   var cycles = List<List<Int>>(), at: Size = text.bytes.skip(0, spaces)
+  proof passes_spaces(text.bytes, 0, at)
   while at < text.size {
+    spec whole = cycles_written(text.bytes, 0)
+    spec rest = cycles_written(text.bytes, at)
+
+    invariant at == text.size or not is_blank_byte(text[at])
+    invariant if whole succeeds { whole == cycles + rest }
+    invariant if whole fails mistake { rest fails mistake }
     decreases text.size - at
 
     cycles.push(read_cycle(text.bytes, edit at))
+    proof passes_spaces(text.bytes, at, text.bytes.skip(at, spaces))
     at = text.bytes.skip(at, spaces)
   }
 
@@ -47,15 +65,30 @@ fn read_cycle(text: [u8], edit at: Size) -> List<Int> fails BadNotation {
   require at < text.size
   claim if succeeds { old at < at <= text.size }
 
+  spec start = old at
+  spec whole = rest_of_cycle(text, start + 1)
+  claim if succeeds { text[start] == '(' and whole.0 == result and whole.1 == at }
+  claim if fails BadNotation { at: wrong } {
+    if text[start] == '(' { whole fails mistake and mistake.at == wrong } else { wrong == start }
+  }
+
   if text[at] != '(' { fail BadNotation { at } }
   at = text.skip(at + 1, separators)
+  proof passes_separators(text, start + 1, at)
   var cycle = List<Int>()
   while text.get(at) != ')' {
+    spec rest = rest_of_cycle(text, at)
+
+    invariant at == text.size or not separators.has(text[at])
+    invariant if whole succeeds { whole.0 == cycle + rest.0 and whole.1 == rest.1 }
+    invariant if whole fails mistake { rest fails mistake }
     decreases text.size - at
 
     end = text.skip(at, digits)
+    proof passes_digits(text, at, end)
     cycle.push(text[at..end].to_int() else fail BadNotation { at })
     at = text.skip(end, separators)
+    proof passes_separators(text, end, at)
   }
 
   at += 1

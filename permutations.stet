@@ -9,8 +9,8 @@ must only panic explicitly
 import big
 import ./arithmetic
 
-part arrangements, cycles, cycle_index, notation, powers, relabeling, roots, swaps
-part proofs/listing, proofs/matching, proofs/refusal, proofs/repeats, proofs/weaving
+part arrangements, cycles, cycle_index, grammar, notation, powers, relabeling, roots, swaps
+part proofs/listing, proofs/matching, proofs/reading, proofs/refusal, proofs/repeats, proofs/weaving
 
 // The item at position i moves to `destinations[i]`.
 pub type Permutation { pub readonly destinations: List<Int> }

@@ -1,0 +1,42 @@
+// What cycle notation means, a byte at a time. The claims in notation.stet compare the real reader
+// with this, so it shares no code or character set with that.
+part of permutations
+
+// The text stops being cycle notation at this byte.
+pub spec data Mistake { at: Int }
+
+// The cycles that are written from `at` on. Each is in parentheses, and may have blanks around it.
+pub spec fn cycles_written(text: [u8], at: Int) -> List<List<Int>> fails Mistake {
+  decreases text.size - at
+
+  byte = text.get(at) else return []
+  if is_blank_byte(byte) { return cycles_written(text, at + 1) }
+  if byte != '(' { fail Mistake { at } }
+  (cycle, end) = rest_of_cycle(text, at + 1)
+  [cycle] + cycles_written(text, end)
+}
+
+// The positions that are written from `at` to the next ")", and where the text goes on after that.
+pub spec fn rest_of_cycle(text: [u8], at: Int) -> (List<Int>, Int) fails Mistake {
+  decreases text.size - at
+  claim if succeeds { at < result.1 <= text.size }
+
+  byte = text.get(at) else fail Mistake { at }
+  if byte == ')' { return ([], at + 1) }
+  if is_blank_byte(byte) or byte == ',' { return rest_of_cycle(text, at + 1) }
+  digits_end = end_of_digits(text, at)
+  position = parsed_int(text[at..digits_end]) else fail Mistake { at }
+  if position > Int.max_value() { fail Mistake { at } }
+  (rest, end) = rest_of_cycle(text, digits_end)
+  ([position] + rest, end)
+}
+
+pub spec fn end_of_digits(text: [u8], at: Int) -> Int {
+  require 0 <= at <= text.size
+  decreases text.size - at
+  claim at <= result <= text.size
+
+  if at < text.size and '0' <= text[at] <= '9' { end_of_digits(text, at + 1) } else { at }
+}
+
+pub spec fn is_blank_byte(byte: u8) -> Bool { byte is ' ' | '\t' | '\r' | '\n' }
