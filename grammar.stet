@@ -1,5 +1,5 @@
 // What cycle notation means, a byte at a time. The claims in notation.stet compare the real reader
-// with this, so it shares no code or character set with that.
+// and printer with this, so it shares no code or character set with them.
 part of permutations
 
 // The text stops being cycle notation at this byte.
@@ -37,6 +37,18 @@ pub spec fn end_of_digits(text: [u8], at: Int) -> Int {
   claim at <= result <= text.size
 
   if at < text.size and '0' <= text[at] <= '9' { end_of_digits(text, at + 1) } else { at }
+}
+
+// How some cycles are printed.
+pub spec fn printed_cycles(cycles: [List<Int>]) -> [u8] {
+  cycles.flat_map(cycle => "(".bytes + printed_positions(cycle) + ")".bytes)
+}
+
+// The positions in decimal, with a space between each and the next.
+pub spec fn printed_positions(positions: [Int]) -> [u8] {
+  last = positions.last() else return []
+  if positions.size == 1 { return signed_decimal(last) }
+  printed_positions(positions[..positions.size - 1]) + " ".bytes + signed_decimal(last)
 }
 
 pub spec fn is_blank_byte(byte: u8) -> Bool { byte is ' ' | '\t' | '\r' | '\n' }

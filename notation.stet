@@ -14,14 +14,29 @@ BadNotation is Shown {
 
 Permutation is Shown {
   fn text(self) -> Text {
+    claim result.bytes == if @cycles().is_empty() { "()".bytes } else { printed_cycles(@cycles()) }
+    claim cycles_written(result.bytes, 0) returns written
+      and are_separate(written, @size())
+      and is_made_of(@destinations, written)
+
     cycles = @cycles()
     if cycles.is_empty() { return "()" }
     var text = ""
-    for cycle in cycles {
-      for i, position in cycle { text.add("{if i == 0 { "(" } else { " " }}{position}") }
+    for at, cycle in cycles {
+      invariant text.bytes == printed_cycles(cycles[..at])
+
+      spec before = text.bytes
+      for i, position in cycle {
+        invariant text.bytes
+          == if i == 0 { before } else { before + "(".bytes + printed_positions(cycle[..i]) }
+
+        text.add("{if i == 0 { "(" } else { " " }}{position}")
+      }
+
       text.add(")")
     }
 
+    proof cycles_read_back(text.bytes, 0, cycles)
     text
   }
 }

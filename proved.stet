@@ -29,6 +29,11 @@ pub proof fn cycles_rebuild(shuffle: Permutation) {
   claim permutations.from_cycles(shuffle.size(), shuffle.cycles()) == shuffle
 }
 
+// What a permutation prints as is read back as that permutation.
+pub proof fn notation_rebuilds(shuffle: Permutation) {
+  claim permutations.parse(shuffle.size(), "{shuffle}") == shuffle
+}
+
 // No repeats change nothing, and each further one applies the permutation once more.
 pub proof fn powers_count_up(shuffle: Permutation, times: Int) {
   require 0 <= times < Int.max_value()

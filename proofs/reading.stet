@@ -29,3 +29,58 @@ proof fn passes_digits(text: [u8], from: Int, to: Int) {
 
   if from < to { passes_digits(text, from + 1, to) }
 }
+
+proof fn cycles_read_back(text: [u8], at: Int, cycles: [List<Int>]) {
+  require 0 <= at <= text.size, text[at..] == printed_cycles(cycles)
+  require every cycle in cycles {
+    every position in cycle { 0 <= position <= Int.max_value() }
+  }
+
+  decreases cycles.size
+  claim cycles_written(text, at) == cycles
+
+  if cycles.first() is some(cycle) {
+    inside = printed_positions(cycle)
+    end = at + 1 + inside.size
+    prove cycles == [cycle] + cycles[1..]
+    flat_map_join([cycle], cycles[1..], each => "(".bytes + printed_positions(each) + ")".bytes)
+    prove text[at..] == "(".bytes + inside + ")".bytes + printed_cycles(cycles[1..])
+    prove text[at] == '(' and text[end] == ')'
+    positions_read_back(text, at + 1, end, cycle)
+    cycles_read_back(text, end + 1, cycles[1..])
+  }
+}
+
+proof fn positions_read_back(text: [u8], from: Int, to: Int, positions: [Int]) {
+  require 0 <= from <= to < text.size, text[from..to] == printed_positions(positions)
+  require text[to] is ' ' | ')', rest_of_cycle(text, to) succeeds
+  require every position in positions { 0 <= position <= Int.max_value() }
+  decreases positions.size
+
+  spec rest = rest_of_cycle(text, to)
+  claim rest_of_cycle(text, from) == (positions + rest.0, rest.1)
+
+  if positions.last() is some(last) {
+    start = to - signed_decimal(last).size
+    prove text[start..to] == signed_decimal(last)
+    position_reads_back(text, start, to, last)
+    if positions.size > 1 {
+      prove text[start - 1] == ' '
+      positions_read_back(text, from, start - 1, positions[..positions.size - 1])
+    }
+  }
+}
+
+proof fn position_reads_back(text: [u8], from: Int, to: Int, position: Int) {
+  require 0 <= from <= to < text.size, text[from..to] == signed_decimal(position)
+  require text[to] is ' ' | ')', rest_of_cycle(text, to) succeeds
+  require 0 <= position <= Int.max_value()
+
+  spec rest = rest_of_cycle(text, to)
+  claim rest_of_cycle(text, from) == ([position] + rest.0, rest.1)
+
+  number_reads_back(position, 0)
+  int_reads_back(position, 0)
+  prove every at in from..to { text[at] == decimal(position)[at - from] }
+  passes_digits(text, from, to)
+}
