@@ -48,9 +48,44 @@ pub fn Permutation.big_power(self, times: big.Integer) -> Permutation {
 // Returns the fewest repeats, above 0, that bring every item back. That can outgrow an Int with
 // only a few hundred items.
 pub fn Permutation.order(self) -> big.Integer {
+  claim result.value() > 0 and brings_all_back(@destinations, result.value())
+  claim every times in 1..result.value() { not brings_all_back(@destinations, times) }
+
+  index = @cycle_index()
   var order = big.Integer.from_int(1)
-  for length, _ in @cycle_index().by_length {
-    order = order.mul_int(length / length.gcd(arithmetic.remainder(order, length)))
+  for length, _ in index.by_length {
+    // It's the least common multiple of the lengths so far.
+    invariant order.value() > 0
+    invariant every done, _ in index.by_length { _rest.has(done) or order.value() % done == 0 }
+    invariant every times: arithmetic.Whole {
+      if brings_all_back(@destinations, times.value) { times.value % order.value() == 0 }
+    }
+
+    spec before = order.value()
+    order = arithmetic.least_common_multiple(order, length)
+    prove every done, _ in index.by_length {
+      if before % done == 0 { order.value() % done == 0 }
+    } by {
+      arithmetic.multiple_of_multiple(order.value(), before, done)
+    }
+
+    prove every times: arithmetic.Whole {
+      if brings_all_back(@destinations, times.value) { times.value % length == 0 }
+    } by {
+      returns_after_whole_laps(@destinations, index, index.by_length[length][0][0], times.value)
+    }
+  }
+
+  prove brings_all_back(@destinations, order.value()) by {
+    prove every position in 0..@size() {
+      after_repeats(@destinations, position, order.value()) == position
+    } by {
+      returns_after_whole_laps(@destinations, index, position, order.value())
+    }
+  }
+
+  prove every times in 1..order.value() { not brings_all_back(@destinations, times) } by {
+    prove arithmetic.Whole { value: times }.value % order.value() != 0
   }
 
   order
@@ -75,4 +110,11 @@ pub spec fn after_repeats(destinations: [Int], position: Int, times: Int) -> Int
 pub spec fn is_power(base: [Int], times: Int, power: [Int]) -> Bool {
   power.size == base.size
     and every position, to in power { to == after_repeats(base, position, times) }
+}
+
+// Whether this many repeats leave every item where it started.
+pub spec fn brings_all_back(destinations: [Int], times: Int) -> Bool {
+  every position in 0..destinations.size {
+    after_repeats(destinations, position, times) == position
+  }
 }

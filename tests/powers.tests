@@ -31,6 +31,19 @@ test "the order is the first power that's the identity" {
   }
 }
 
+// The powers that are the identity are the multiples of the order, and its prime factors are no
+// larger than the size. So if a smaller power would do, then so would one of these.
+test "no part of a larger shuffle's order is enough" (size: u8, seed: u32) {
+  p = shuffled(size, seed)
+  expect p.order().sign() == 1 and p.big_power(p.order()) == permutations.identity(size)
+  for factor in 2..=Int(size) {
+    part = p.order().div_rem_floor(big.Integer.from_int(factor)) else panic("it isn't 0")
+    if part.remainder.is_zero() {
+      expect p.big_power(part.quotient) != permutations.identity(size)
+    }
+  }
+}
+
 test "an order can be too large for an Int" {
   p = with_cycle_lengths([2, 3, 5, 7, 11, 13, 17, 19, 23, 29, 31, 37, 41, 43, 47, 53])
   expect "{p.order()}" == "32589158477190044730"
