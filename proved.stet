@@ -24,6 +24,15 @@ pub proof fn swaps_rebuild(shuffle: Permutation) {
   claim permutations.from_swaps(shuffle.size(), shuffle.swaps()) == shuffle
 }
 
+// However a permutation was made from swaps, its own are no more, and it has their parity. A swap
+// of a position with itself doesn't count.
+pub proof fn swaps_are_fewest_and_set_parity(size: Size, swaps: List<(Int, Int)>) {
+  spec count = swaps.count(swap => swap.0 != swap.1)
+  claim if permutations.from_swaps(size, swaps) returns shuffle {
+    shuffle.swaps().size <= count and (shuffle.parity() == :even) == (count % 2 == 0)
+  }
+}
+
 // A permutation's cycles rebuild it.
 pub proof fn cycles_rebuild(shuffle: Permutation) {
   claim permutations.from_cycles(shuffle.size(), shuffle.cycles()) == shuffle

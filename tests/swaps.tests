@@ -1,4 +1,4 @@
-import permutations
+import permutations { Parity, Permutation }
 import ./helpers { all_of_size, of, shuffled }
 
 test "swaps are made from first to last" {
@@ -35,14 +35,20 @@ test "no fewer swaps would do" {
   }
 }
 
-test "the parity is that of the number of pairs that end up out of order" {
-  size = each(0..=6)
-  for p in all_of_size(size) {
-    var inversions = 0
-    for i, to in p.destinations {
-      inversions += p.destinations[..i].count(earlier => earlier > to)
-    }
-
-    expect p.parity() == if inversions % 2 == 0 { :even } else { :odd }
+fn parity_of_inversions(p: Permutation) -> Parity {
+  var inversions = 0
+  for i, to in p.destinations {
+    inversions += p.destinations[..i].count(earlier => earlier > to)
   }
+
+  if inversions % 2 == 0 { :even } else { :odd }
+}
+
+test "the parity is that of the number of pairs that end up out of order" {
+  for p in all_of_size(each(0..=6)) { expect p.parity() == parity_of_inversions(p) }
+}
+
+test "so is the parity of a larger shuffle" (size: u8, seed: u32) {
+  p = shuffled(size, seed)
+  expect p.parity() == parity_of_inversions(p)
 }
