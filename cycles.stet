@@ -70,11 +70,21 @@ pub fn Permutation.cycles(self) -> List<List<Int>> {
 // Returns the length of each cycle, longest first. A position that doesn't move counts as a cycle
 // of length 1, so the lengths add up to the size.
 pub fn Permutation.cycle_lengths(self) -> List<Int> {
+  claim every length in result { length > 0 }
+  claim every at in 1..result.size { result[at - 1] >= result[at] }
+  claim every length: Int { has_cycles(@destinations, length, result.count_of(length)) }
+
   index = @cycle_index()
-  index.by_length.keys()
-    .sorted()
-    .reversed()
-    .flat_map(length => List.filled(index.count(length), length))
+  lengths = index.by_length.keys().sorted().reversed()
+  prove every length, cycles in index.by_length { cycles[0].size == length and length > 0 }
+  prove every length in lengths { index.by_length.has(length) and length > 0 }
+  prove every length, _ in index.by_length { lengths.has(length) }
+  proof repeats_each_length(index, lengths)
+  prove every length: Int { has_cycles(@destinations, length, index.count(length)) } by {
+    index_counts_cycles(@destinations, index, length)
+  }
+
+  lengths.flat_map(length => List.filled(index.count(length), length))
 }
 
 // Whether these are different positions, and the item at each moves to the next.
@@ -112,4 +122,22 @@ pub spec fn are_in_standard_form(cycles: [List<Int>]) -> Bool {
   (every cycle in cycles {
     cycle.size > 1 and every position in cycle { cycle[0] <= position }
   }) and every at in 1..cycles.size { cycles[at - 1][0] < cycles[at][0] }
+}
+
+// Whether the item at a position first comes back after this many repeats.
+pub spec fn has_cycle_length(destinations: [Int], position: Int, length: Int) -> Bool {
+  length > 0
+    and after_repeats(destinations, position, length) == position
+    and every times in 1..length { after_repeats(destinations, position, times) != position }
+}
+
+// How many items are in cycles of this length.
+pub spec fn items_in_cycles(destinations: [Int], length: Int) -> Int {
+  range_list(0, destinations.size)
+    .count(position => has_cycle_length(destinations, position, length))
+}
+
+// Whether a permutation has exactly `count` cycles of this length.
+pub spec fn has_cycles(destinations: [Int], length: Int, count: Int) -> Bool {
+  items_in_cycles(destinations, length) == count * length
 }

@@ -10,8 +10,8 @@ import big
 import ./arithmetic
 
 part arrangements, cycles, cycle_index, grammar, notation, powers, relabeling, roots, swaps
-part proofs/listing, proofs/matching, proofs/reading, proofs/refusal, proofs/repeats
-part proofs/swapping, proofs/weaving
+part proofs/counting, proofs/listing, proofs/matching, proofs/reading, proofs/refusal
+part proofs/repeats, proofs/swapping, proofs/weaving
 
 // The item at position i moves to `destinations[i]`.
 pub type Permutation { pub readonly destinations: List<Int> }
