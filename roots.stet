@@ -18,6 +18,7 @@ NoRoot is Shown {
 pub fn Permutation.root(self, times: Int) -> Permutation fails NoRoot {
   claim if succeeds { is_power(result.destinations, times, @destinations) }
   claim if fails { has_no_root(@destinations, times) }
+  claim if fails NoRoot(refusal) { refusal.is_true_of(@destinations, times) }
 
   @big_root(big.Integer.from_int(times))
 }
@@ -26,6 +27,7 @@ pub fn Permutation.root(self, times: Int) -> Permutation fails NoRoot {
 pub fn Permutation.big_root(self, times: big.Integer) -> Permutation fails NoRoot {
   claim if succeeds { is_power(result.destinations, times.value(), @destinations) }
   claim if fails { has_no_root(@destinations, times.value()) }
+  claim if fails NoRoot(refusal) { refusal.is_true_of(@destinations, times.value()) }
 
   index = @cycle_index()
   var weaves = Map<Int, Weave>()
@@ -35,10 +37,15 @@ pub fn Permutation.big_root(self, times: big.Integer) -> Permutation fails NoRoo
 
     proof cycles_fit(@destinations, index, length)
     weaves[length] = plan_weave(length, cycles.size, times) catch refusal {
-      prove has_no_root(@destinations, times.value()) by {
-        uneven_count_has_no_root(@destinations, index, length, times.value(), refusal.multiple_of)
-      }
-
+      proof index_counts_cycles(@destinations, index, length)
+      proof uneven_count_has_no_root(
+        @destinations,
+        length,
+        cycles.size,
+        times.value(),
+        refusal.multiple_of,
+      )
+      proof powers_have_multiple(length, times.value(), refusal.multiple_of)
       fail refusal
     }
   }
@@ -51,6 +58,30 @@ pub fn Permutation.big_root(self, times: big.Integer) -> Permutation fails NoRoo
 // Whether no permutation at all gives this one when it's repeated `times` times.
 pub spec fn has_no_root(destinations: [Int], times: Int) -> Bool {
   every root: Permutation { not is_power(root.destinations, times, destinations) }
+}
+
+// Whether a permutation has the cycles that this refusal says it has, and their count isn't the
+// multiple that it would have to be.
+pub spec fn NoRoot.is_true_of(self, destinations: [Int], times: Int) -> Bool {
+  @length > 0
+    and has_cycles(destinations, @length, @count)
+    and @multiple_of > 0
+    and @count % @multiple_of != 0
+    and is_multiple_needed(@multiple_of, @length, times)
+}
+
+// Whether any permutation of any size, repeated `times` times, has a multiple of this many cycles
+// of this length.
+pub spec fn is_multiple_needed(multiple_of: Int, length: Int, times: Int) -> Bool {
+  require multiple_of > 0, length > 0
+
+  every root: Permutation {
+    every power: Permutation {
+      if is_power(root.destinations, times, power.destinations) {
+        items_in_cycles(power.destinations, length) % (multiple_of * length) == 0
+      }
+    }
+  }
 }
 
 // How to join the cycles of one length. The root moves an item to the same offset in the cycle
@@ -72,8 +103,11 @@ fn plan_weave(length: Int, count: Int, times: big.Integer) -> Weave fails NoRoot
   require length > 0, count > 0
   proved require count * length <= Int.max_value()
   claim if succeeds { result.fits(length, count, times.value()) }
-  claim if fails NoRoot { multiple_of, .. } {
-    are_strands_needed(multiple_of, length, times.value()) and count % multiple_of != 0
+  claim if fails NoRoot(refusal) {
+    refusal.length == length
+      and refusal.count == count
+      and are_strands_needed(refusal.multiple_of, length, times.value())
+      and count % refusal.multiple_of != 0
   }
 
   // Each factor that the exponent shares with the length multiplies the strands. What's left of the

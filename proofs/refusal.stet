@@ -1,9 +1,9 @@
-// Shows that a root is refused only if there isn't one.
+// Shows that a root is refused only if there isn't one, and that the refusal's reason is true.
 //
-// Suppose that there's a root. It relabels its own power as itself, so it moves whole cycles of
-// that power onto others of the same length. It can only bring a cycle back to itself after a
-// multiple of the strands that `plan_weave` asked for. So it shares the cycles out in rings whose
-// sizes are multiples of that number, and their count has to be one too.
+// Take any permutation and its power. If an item's cycle in the power has some length, then its
+// ring in the permutation has a multiple of that length times the strands that `plan_weave` asked
+// for. The items in cycles of that length make up whole rings, so their number is such a multiple
+// too.
 part of permutations
 
 // Whether `strands` divides the exponent, and is a product of factors of the length.
@@ -25,54 +25,75 @@ proof fn more_strands_needed(strands: Int, factor: Int, length: Int, times: Int,
   claim if stride % factor != 0 { strands * stride % (strands * factor) != 0 }
 }
 
-proof fn uneven_count_has_no_root(
-  power: [Int],
-  index: CycleIndex,
-  length: Int,
-  times: Int,
-  strands: Int,
-) {
-  require is_rearrangement(power),
-    index.describes(power),
-    are_strands_needed(strands, length, times)
-  require index.count(length) % strands != 0
+proof fn uneven_count_has_no_root(power: [Int], length: Int, count: Int, times: Int, strands: Int) {
+  require is_rearrangement(power), length > 0, has_cycles(power, length, count)
+  require are_strands_needed(strands, length, times), count % strands != 0
   claim has_no_root(power, times)
 
   prove every root: Permutation {
     if is_power(root.destinations, times, power) { false }
   } by {
-    root_shares_out_cycles(root.destinations, times, power, index, length, strands)
+    root_shares_out_items(root.destinations, times, power, length, strands)
+    arithmetic.is_multiple(count, count * length / (strands * length), strands)
   }
 }
 
-proof fn root_shares_out_cycles(
+proof fn powers_have_multiple(length: Int, times: Int, strands: Int) {
+  require length > 0, are_strands_needed(strands, length, times)
+  claim is_multiple_needed(strands, length, times)
+
+  prove every root: Permutation {
+    every power: Permutation {
+      if is_power(root.destinations, times, power.destinations) {
+        items_in_cycles(power.destinations, length) % (strands * length) == 0
+      }
+    }
+  } by {
+    root_shares_out_items(root.destinations, times, power.destinations, length, strands)
+  }
+}
+
+proof fn root_shares_out_items(root: [Int], times: Int, power: [Int], length: Int, strands: Int) {
+  require is_rearrangement(root), is_rearrangement(power), is_power(root, times, power)
+  require length > 0, are_strands_needed(strands, length, times)
+  claim items_in_cycles(power, length) % (strands * length) == 0
+
+  members = range_list(0, power.size).map(position => has_cycle_length(power, position, length))
+  prove every from, to in root { members[from] == members[to] } by {
+    root_keeps_cycle_length(root, times, power, from, length)
+  }
+
+  prove every start, is_member in members {
+    every steps in 1..root.size + 1 {
+      if is_member and after_repeats(root, start, steps) == start {
+        steps % (strands * length) == 0
+      }
+    }
+  } by {
+    returns_after_all_strands(root, times, power, start, length, steps, strands)
+  }
+
+  rings_add_up(root, strands * length, members, members)
+}
+
+proof fn root_keeps_cycle_length(
   root: [Int],
   times: Int,
   power: [Int],
-  index: CycleIndex,
+  position: Int,
   length: Int,
-  strands: Int,
 ) {
   require is_rearrangement(root), is_rearrangement(power), is_power(root, times, power)
-  require index.describes(power),
-    index.count(length) > 0,
-    are_strands_needed(strands, length, times)
-  claim index.count(length) % strands == 0
+  require 0 <= position < root.size
+  claim has_cycle_length(power, position, length) == has_cycle_length(power, root[position], length)
 
   root_relabels_its_power(root, times, power)
-  ranks_are_matched(root, power, index, power, index, length)
-  ranks = matched_ranks(root, index, index, length)
-  prove every rank in 0..ranks.size {
-    every steps in 1..ranks.size + 1 {
-      if after_repeats(ranks, rank, steps) == rank { steps % strands == 0 }
-    }
+  prove every repeats in 1..length + 1 {
+    (after_repeats(power, position, repeats) == position)
+      == (after_repeats(power, root[position], repeats) == root[position])
   } by {
-    start = index.by_length[length][rank][0]
-    ranks_follow_root(root, power, index, length, rank, steps)
-    returns_after_all_strands(root, times, power, index, start, steps, strands)
+    relabels_repeats(root, power, power, position, repeats)
   }
-
-  rings_add_up(ranks, strands, range_list(0, ranks.size).map(_ => true))
 }
 
 proof fn root_relabels_its_power(root: [Int], times: Int, power: [Int]) {
@@ -85,113 +106,75 @@ proof fn root_relabels_its_power(root: [Int], times: Int, power: [Int]) {
   }
 }
 
-// The root moves whole cycles, so following their ranks says which cycle an item has got to.
-proof fn ranks_follow_root(
-  root: [Int],
-  power: [Int],
-  index: CycleIndex,
-  length: Int,
-  rank: Int,
-  steps: Int,
-) {
-  require is_rearrangement(power), index.describes(power), relabels(root, power, power)
-  require 0 <= rank < index.count(length), steps >= 0
-  decreases steps
-
-  spec ranks = matched_ranks(root, index, index, length)
-  spec position = after_repeats(root, index.by_length[length][rank][0], steps)
-  claim 0 <= position < power.size
-    and index.places[position].length == length
-    and index.places[position].rank == after_repeats(ranks, rank, steps)
-
-  if steps > 0 {
-    ranks_follow_root(root, power, index, length, rank, steps - 1)
-    before = after_repeats(root, index.by_length[length][rank][0], steps - 1)
-    start = index.by_length[length][index.places[before].rank][0]
-    relabeling_keeps_cycles(root, power, index, power, index, before, start)
-    relabeling_keeps_length(root, power, index, power, index, before)
-  }
-}
-
-// If the root brings an item back to its own cycle, it has taken a multiple of the strands.
+// If the root brings an item back, it has taken a multiple of the strands times the length.
 proof fn returns_after_all_strands(
   root: [Int],
   times: Int,
   power: [Int],
-  index: CycleIndex,
   position: Int,
+  length: Int,
   steps: Int,
   strands: Int,
 ) {
   require is_rearrangement(root), is_rearrangement(power), is_power(root, times, power)
-  require index.describes(power), index.shares_cycle(position, after_repeats(root, position, steps))
-
-  spec length = index.places[position].length
-
-  require are_strands_needed(strands, length, times)
+  require 0 <= position < root.size, after_repeats(root, position, steps) == position
+  require has_cycle_length(power, position, length), are_strands_needed(strands, length, times)
   decreases strands
+  claim steps % (strands * length) == 0
 
-  claim steps % strands == 0
-
-  if strands > 1 {
+  if strands == 1 {
+    shares_are_whole_laps(root, times, power, position, length, steps, 1)
+  } else {
     prove every factor in 2..length + 1 {
       if length % factor == 0
           and strands % factor == 0
           and are_strands_needed(strands / factor, length, times) {
-        steps % strands == 0
+        steps % (strands * length) == 0
       }
     } by {
       fewer = strands / factor
-      returns_after_all_strands(root, times, power, index, position, steps, fewer)
-      takes_one_more_factor(root, times, power, index, position, steps, fewer, factor)
+      returns_after_all_strands(root, times, power, position, length, steps, fewer)
+      arithmetic.is_multiple(fewer * length, length / factor, strands)
+      arithmetic.multiple_of_multiple(steps, fewer * length, strands)
+      shares_are_whole_laps(root, times, power, position, length, steps, strands)
     }
   }
 }
 
-proof fn takes_one_more_factor(
+// Repeating the power `steps / strands` times takes a multiple of the steps, so that brings the
+// item back too, and must be whole laps of its cycle.
+proof fn shares_are_whole_laps(
   root: [Int],
   times: Int,
   power: [Int],
-  index: CycleIndex,
   position: Int,
+  length: Int,
   steps: Int,
   strands: Int,
-  factor: Int,
 ) {
   require is_rearrangement(root), is_rearrangement(power), is_power(root, times, power)
-  require index.describes(power), index.shares_cycle(position, after_repeats(root, position, steps))
+  require 0 <= position < root.size, after_repeats(root, position, steps) == position
+  require has_cycle_length(power, position, length)
+  require strands > 0, times % strands == 0, steps % strands == 0
+  claim steps % (strands * length) == 0
 
-  spec length = index.places[position].length
+  share = steps / strands
+  prove share * times == times / strands * steps
+  laps_return(root, position, steps, times / strands)
+  power_of_power_repeats(root, times, power, position, share)
+  only_whole_laps_return(power, position, length, share)
+  arithmetic.is_multiple(steps, share / length, strands * length)
+}
 
-  require strands > 0,
-    factor > 0,
-    steps % strands == 0,
-    times % (strands * factor) == 0,
-    length % factor == 0
+proof fn only_whole_laps_return(destinations: [Int], position: Int, length: Int, times: Int) {
+  require is_rearrangement(destinations), 0 <= position < destinations.size
+  require has_cycle_length(destinations, position, length)
+  require after_repeats(destinations, position, times) == position
+  claim times % length == 0
 
-  claim steps % (strands * factor) == 0
-
-  // The steps do to this item what `turn` repeats of the power do, so the difference brings it
-  // back.
-  end = after_repeats(root, position, steps)
-  turn = index.places[end].offset - index.places[position].offset
-  reaches_along_cycle(power, index, position, end)
-  power_of_power_repeats(root, times, power, position, turn)
-  repeats_add(root, position, steps, -turn * times)
-  repeats_add(root, position, turn * times, -turn * times)
-
-  // So does `rounds` times that difference, which is a whole number of repeats of the power.
-  rounds = times / (strands * factor) * factor
-  whole = steps / strands - turn * rounds
-  prove rounds * (steps - turn * times) == whole * times
-  laps_return(root, position, steps - turn * times, rounds)
-
-  // So `whole` repeats of the power bring it back too, and must be whole laps of its cycle.
-  power_of_power_repeats(root, times, power, position, whole)
-  returns_after_whole_laps(power, index, position, whole)
-
-  // The factor divides both `whole` and `rounds`, so it divides `steps / strands`.
-  prove whole % length == 0
+  laps = if times % length < 0 { times / length - 1 } else { times / length }
+  laps_return(destinations, position, length, laps)
+  repeats_add(destinations, position, laps * length, times - laps * length)
 }
 
 proof fn power_of_power_repeats(
@@ -219,37 +202,41 @@ proof fn power_of_power_repeats(
   }
 }
 
-// Whether the size of each of a permutation's rings is a multiple of `strands`.
-spec fn has_even_rings(next: [Int], strands: Int) -> Bool {
-  every start in 0..next.size {
+// Whether each of the members is in a ring whose size is a multiple of `unit`.
+spec fn has_even_rings(next: [Int], unit: Int, members: [Bool]) -> Bool {
+  unit > 0 and members.size == next.size and every start, is_member in members {
     every steps in 1..next.size + 1 {
-      if after_repeats(next, start, steps) == start { steps % strands == 0 }
+      if is_member and after_repeats(next, start, steps) == start { steps % unit == 0 }
     }
   }
 }
 
 // Counts some whole rings, by taking out one ring at a time.
-proof fn rings_add_up(next: [Int], strands: Int, is_left: [Bool]) {
-  require is_rearrangement(next),
-    strands > 0,
-    has_even_rings(next, strands),
-    is_left.size == next.size
+proof fn rings_add_up(next: [Int], unit: Int, members: [Bool], is_left: [Bool]) {
+  require is_rearrangement(next), has_even_rings(next, unit, members), is_left.size == next.size
+  require every at, left in is_left { members[at] or not left }
   require every from, to in next { is_left[from] == is_left[to] }
   decreases (is_left.count(left => left), 1)
-  claim is_left.count(left => left) % strands == 0
+  claim is_left.count(left => left) % unit == 0
 
   if is_left.find(true) is some(start) {
-    rest_of_ring_adds_up(next, strands, is_left.with_item_at(start, false), start, 1)
+    rest_of_ring_adds_up(next, unit, members, is_left.with_item_at(start, false), start, 1)
   }
 }
 
 // The same, partway round a ring, when `steps` of its members have been taken out.
-proof fn rest_of_ring_adds_up(next: [Int], strands: Int, is_left: [Bool], start: Int, steps: Int) {
-  require is_rearrangement(next),
-    strands > 0,
-    has_even_rings(next, strands),
-    is_left.size == next.size
+proof fn rest_of_ring_adds_up(
+  next: [Int],
+  unit: Int,
+  members: [Bool],
+  is_left: [Bool],
+  start: Int,
+  steps: Int,
+) {
+  require is_rearrangement(next), has_even_rings(next, unit, members), is_left.size == next.size
+  require every at, left in is_left { members[at] or not left }
   require 0 <= start < next.size,
+    members[start],
     not is_left[start],
     0 < steps <= next.size - is_left.count(left => left)
 
@@ -270,11 +257,18 @@ proof fn rest_of_ring_adds_up(next: [Int], strands: Int, is_left: [Bool], start:
 
   decreases (is_left.count(left => left), 2)
 
-  claim (is_left.count(left => left) + steps) % strands == 0
+  claim (is_left.count(left => left) + steps) % unit == 0
 
   if current == start {
-    rings_add_up(next, strands, is_left)
+    rings_add_up(next, unit, members, is_left)
   } else {
-    rest_of_ring_adds_up(next, strands, is_left.with_item_at(current, false), start, steps + 1)
+    rest_of_ring_adds_up(
+      next,
+      unit,
+      members,
+      is_left.with_item_at(current, false),
+      start,
+      steps + 1,
+    )
   }
 }

@@ -19,6 +19,39 @@ test "a refusal names the cycles that rule a root out" {
     == "there's no such root: the number of cycles of length 2 is 3, and would have to be a multiple of 2"
 }
 
+test "a refusal is as exact for an exponent that's negative, zero or big" {
+  p = with_cycle_lengths([1, 6, 6, 5])
+  huge = big.Integer.from_int(3).pow(5_000)
+  expect p.root(-4) fails NoRoot { length: 6, count: 2, multiple_of: 4 }
+  expect p.root(-5) fails NoRoot { length: 5, count: 1, multiple_of: 5 }
+  expect p.root(Int.min_value()) fails NoRoot { length: 6, count: 2, multiple_of: 4 }
+  expect p.root(0) fails NoRoot { length: 6, count: 2, multiple_of: 6 }
+  expect p.big_root(each(huge, huge.neg())) fails NoRoot { length: 6, count: 2, multiple_of: 3 }
+}
+
+type Length = Int where 1 <= it <= 12
+type Count = Int where 0 <= it <= 18
+
+test "a refusal is true of the permutation" (counts: Map<Length, Count>, base: i8) {
+  lengths = counts.entry_list().flat_map(entry => List.filled(entry.value, Int(entry.key)))
+  p = with_cycle_lengths(lengths)
+  times = big.Integer.from_int(base).pow(each(1, 2, 101))
+  root = p.big_root(times) catch refusal {
+    expect counts.get(Length(refusal.length)) == refusal.count
+    expect refusal.count % refusal.multiple_of != 0
+
+    // Any cycle that splits into cycles of that length splits into a multiple of that many.
+    for strands in 1..=36 {
+      split = with_cycle_lengths([strands * refusal.length]).big_power(times)
+      if split.cycle_of(0).size == refusal.length { expect strands % refusal.multiple_of == 0 }
+    }
+
+    return
+  }
+
+  expect root.big_power(times) == p
+}
+
 test "a root is found exactly when trying every permutation finds one" {
   all = all_of_size(each(0..=6))
   times = each(-4..=12)
