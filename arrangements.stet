@@ -24,6 +24,17 @@ pub fn between<T: Key + Copy>(before: [T], after: [T]) -> Permutation
       and after.all_distinct(item => item)
       and every item in before { after.has(item) })
   claim if succeeds { moves(result.destinations, before, after) }
+  claim if fails SizeMismatch { expected, found } {
+    expected == before.size and found == after.size and found != expected
+  }
+
+  claim if fails BadArrangement(bad) {
+    match bad {
+      :repeated_before(at) => 0 <= at < before.size and before[..at].has(before[at])
+      :repeated_after(at) => 0 <= at < after.size and after[..at].has(after[at])
+      :missing_after(at) => 0 <= at < before.size and not after.has(before[at])
+    }
+  }
 
   if after.size != before.size {
     fail SizeMismatch { expected: before.size, found: after.size }

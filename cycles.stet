@@ -10,6 +10,8 @@ pub fn from_cycles(size: Size, cycles: [List<Int>]) -> Permutation fails BadPosi
     result.size() == size and is_made_of(result.destinations, cycles)
   }
 
+  claim if fails BadPosition(bad) { bad.is_true_of(cycles.flat_map(cycle => cycle), size) }
+
   proof separate_when_joined(cycles, size)
   check_positions(cycles.flat_map(cycle => cycle), size)
   var destinations = List.filled_by(size, i => i)

@@ -48,7 +48,7 @@ pub fn parse(size: Size, text: Str) -> Permutation fails BadNotation | BadPositi
     if are_separate(written, size) {
       succeeds and result.size() == size and is_made_of(result.destinations, written)
     } else {
-      fails BadPosition
+      fails BadPosition(bad) and bad.is_true_of(written.flat_map(cycle => cycle), size)
     }
   }
 

@@ -50,6 +50,7 @@ pub fn identity(size: Size) -> Permutation {
 pub fn from_destinations(take destinations: List<Int>) -> Permutation fails BadPosition {
   claim succeeds == is_rearrangement(old destinations)
   claim if succeeds { result.destinations == old destinations }
+  claim if fails BadPosition(bad) { bad.is_true_of(old destinations, (old destinations).size) }
 
   check_positions(destinations, destinations.size)
   Permutation { destinations }
@@ -63,6 +64,8 @@ pub fn from_sources(take sources: List<Int>) -> Permutation fails BadPosition {
     result.size() == (old sources).size
       and every i, from in old sources { result.destinations[from] == i }
   }
+
+  claim if fails BadPosition(bad) { bad.is_true_of(old sources, (old sources).size) }
 
   from_destinations(sources).inverse()
 }
@@ -100,6 +103,8 @@ pub fn Permutation.then(self, next: Permutation) -> Permutation fails SizeMismat
       and every i, to in @destinations { result.destinations[i] == next.destinations[to] }
   }
 
+  claim if fails SizeMismatch { expected, found } { expected == @size() and found == next.size() }
+
   @check_size(next.size())
   Permutation { destinations: @destinations.map(to => next.destinations[to]) }
 }
@@ -108,6 +113,7 @@ pub fn Permutation.then(self, next: Permutation) -> Permutation fails SizeMismat
 pub fn Permutation.apply<T: Copy>(self, items: [T]) -> List<T> fails SizeMismatch {
   claim succeeds == (items.size == @size())
   claim if succeeds { moves(@destinations, items, result) }
+  claim if fails SizeMismatch { expected, found } { expected == @size() and found == items.size }
 
   @check_size(items.size)
   @sources().map(from => items[from])
@@ -119,12 +125,25 @@ fn Permutation.check_size(self, found: Size) fails SizeMismatch {
 
 fn check_positions(positions: [Int], size: Size) fails BadPosition {
   claim succeeds == are_different_positions(positions, size)
+  claim if fails BadPosition(bad) { bad.is_true_of(positions, size) }
 
   var is_taken = List.filled(size, false)
-  for position in positions {
+  for at, position in positions {
+    invariant every other, taken in is_taken { taken == positions[..at].has(other) }
+
     if not (0 <= position < size) { fail :out_of_range(position) }
     if is_taken[position] { fail :repeated(position) }
     is_taken[position] = true
+  }
+}
+
+// Whether the position that's named is one of these, and has the fault that's named.
+pub spec fn BadPosition.is_true_of(self, positions: [Int], size: Int) -> Bool {
+  match self {
+    :out_of_range(position) => positions.has(position) and not (0 <= position < size)
+    :repeated(position) => any at, given in positions {
+      given == position and positions[..at].has(position)
+    }
   }
 }
 

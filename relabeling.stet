@@ -9,6 +9,8 @@ pub fn Permutation.relabeled(self, labels: Permutation) -> Permutation fails Siz
     relabels(labels.destinations, @destinations, result.destinations)
   }
 
+  claim if fails SizeMismatch { expected, found } { expected == @size() and found == labels.size() }
+
   @check_size(labels.size())
   labels.inverse().then(self).then(labels)
 }

@@ -11,6 +11,12 @@ pub fn from_swaps(size: Size, swaps: [(Int, Int)]) -> Permutation fails BadPosit
     result.size() == size and every i, to in result.destinations { to == after_swaps(swaps, i) }
   }
 
+  claim if fails BadPosition(bad) {
+    bad is :out_of_range(position)
+      and not (0 <= position < size)
+      and any swap in swaps { swap.0 == position or swap.1 == position }
+  }
+
   var sources = List.filled_by(size, i => i)
   for at, (a, b) in swaps {
     invariant every i, from in sources { after_swaps(swaps[..at], from) == i }
