@@ -1,5 +1,6 @@
 // Laws about several calls, stated as a user of the package would see them. This file is only here
 // for its proofs, and can't be imported.
+import big
 import ./permutations { Permutation }
 
 // Applying a permutation and then its inverse restores any list.
@@ -78,4 +79,34 @@ pub fn power_and_root_finish(shuffle: Permutation, times: Int) {
 
   _ = shuffle.power(times)
   _ = shuffle.root(times) catch _ { return }
+}
+
+// So does one of any size.
+pub fn big_power_and_root_finish(shuffle: Permutation, times: big.Integer) {
+  claim never panics except ["deep recursion"]
+  claim terminates
+
+  _ = shuffle.big_power(times)
+  _ = shuffle.big_root(times) catch _ { return }
+}
+
+// Any text gets a permutation or a refusal.
+pub fn parsing_finishes(size: Size, text: Str) {
+  claim never panics
+  claim terminates
+
+  _ = permutations.parse(size, text) catch _ { return }
+}
+
+// Each way to describe a permutation gives an answer, which the laws above take for granted.
+pub fn descriptions_finish(shuffle: Permutation) {
+  claim never panics except ["deep recursion"]
+  claim terminates
+
+  _ = shuffle.cycles()
+  _ = shuffle.cycle_lengths()
+  _ = shuffle.swaps()
+  _ = shuffle.parity()
+  _ = shuffle.order()
+  _ = "{shuffle}"
 }
