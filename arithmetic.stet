@@ -77,6 +77,7 @@ pub fn common(number: big.Integer, modulus: Int) -> Common {
 // Any whole number. In a claim, `every n: Int` would only cover those of 64 bits.
 pub spec data Whole { value: Int }
 
+// Returns the least number above 0 that both divide.
 pub fn least_common_multiple(number: big.Integer, other: Int) -> big.Integer {
   require other > 0
   proved require number.value() > 0
@@ -87,51 +88,7 @@ pub fn least_common_multiple(number: big.Integer, other: Int) -> big.Integer {
     }
   }
 
-  shared = common(number, other)
-  missing = other / shared.divisor
-
-  spec n = number.value()
-  prove missing > 0 and missing * shared.divisor == other
-  proof is_multiple(n * missing, missing, n)
-  proof is_multiple(n * missing, n / shared.divisor, other)
-  prove every multiple: Whole {
-    if multiple.value % n == 0 and multiple.value % other == 0 {
-      multiple.value % (n * missing) == 0
-    }
-  } by {
-    divides_common_multiple(multiple.value, n, shared.divisor, missing, shared.multiplier)
-  }
-
-  number.mul_int(missing)
-}
-
-proof fn divides_common_multiple(
-  multiple: Int,
-  n: Int,
-  divisor: Int,
-  missing: Int,
-  multiplier: Int,
-) {
-  require n > 0, divisor > 0, missing > 0
-
-  spec other = missing * divisor
-
-  require multiple % n == 0, multiple % other == 0, (multiplier * n - divisor) % other == 0
-
-  claim multiple % (n * missing) == 0
-
-  laps = (multiplier * n - divisor) / other
-  quotient = multiple / other * multiplier - multiple / n * laps
-  prove multiple * divisor == multiple * multiplier * n - multiple * laps * other
-  prove multiple * divisor == quotient * n * missing * divisor
-  is_multiple(multiple, quotient, n * missing)
-}
-
-pub proof fn multiple_of_multiple(number: Int, factor: Int, divisor: Int) {
-  require factor > 0, divisor > 0, number % factor == 0, factor % divisor == 0
-  claim number % divisor == 0
-
-  is_multiple(number, number / factor * (factor / divisor), divisor)
+  number.mul_int(other / common(number, other).divisor)
 }
 
 pub proof fn is_multiple(number: Int, quotient: Int, divisor: Int) {

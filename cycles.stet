@@ -20,9 +20,7 @@ pub fn from_cycles(size: Size, cycles: [List<Int>]) -> Permutation fails BadPosi
 
     // Each swap points one position at the next, and hands the cycle's start along to that one.
     spec before = destinations
-    prove every position in cycle { before[position] == position }
     for i in 1..cycle.size {
-      invariant is_rearrangement(destinations)
       invariant cycle.is_empty() or is_cycle(destinations, cycle[..i])
       invariant every position, to in destinations {
         to == before[position] or cycle.first_items(i).has(position)

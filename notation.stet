@@ -22,9 +22,7 @@ Permutation is Shown {
     cycles = @cycles()
     if cycles.is_empty() { return "()" }
     var text = ""
-    for at, cycle in cycles {
-      invariant text.bytes == printed_cycles(cycles[..at])
-
+    for cycle in cycles {
       spec before = text.bytes
       for i, position in cycle {
         invariant text.bytes

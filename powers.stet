@@ -65,27 +65,14 @@ pub fn Permutation.order(self) -> big.Integer {
     order = arithmetic.least_common_multiple(order, length)
     prove every done, _ in index.by_length {
       if before % done == 0 { order.value() % done == 0 }
-    } by {
-      arithmetic.multiple_of_multiple(order.value(), before, done)
     }
 
+    // To bring this length's cycles back, any number of repeats has to be whole laps of them.
     prove every times: arithmetic.Whole {
       if brings_all_back(@destinations, times.value) { times.value % length == 0 }
     } by {
       returns_after_whole_laps(@destinations, index, index.by_length[length][0][0], times.value)
     }
-  }
-
-  prove brings_all_back(@destinations, order.value()) by {
-    prove every position in 0..@size() {
-      after_repeats(@destinations, position, order.value()) == position
-    } by {
-      returns_after_whole_laps(@destinations, index, position, order.value())
-    }
-  }
-
-  prove every times in 1..order.value() { not brings_all_back(@destinations, times) } by {
-    prove arithmetic.Whole { value: times }.value % order.value() != 0
   }
 
   order

@@ -11,11 +11,6 @@ proof fn index_counts_cycles(destinations: [Int], index: CycleIndex, length: Int
     place_has_cycle_length(destinations, index, position)
   }
 
-  count_same(
-    range_list(0, destinations.size),
-    position => has_cycle_length(destinations, position, length),
-    position => index.has_length(position, length),
-  )
   if index.count(length) > 0 { places_fill_cycles(destinations, index, length) }
 }
 
@@ -66,6 +61,7 @@ proof fn joined_size(cycles: [List<Int>], length: Int) {
   claim cycles.flat_map(cycle => cycle).size == cycles.size * length
 }
 
+// Repeating each length once for each of its cycles keeps the order, and gives the right counts.
 proof fn repeats_each_length(index: CycleIndex, lengths: [Int]) {
   require every at in 0..lengths.size {
     every earlier in 0..at { lengths[earlier] > lengths[at] }

@@ -30,6 +30,7 @@ proof fn passes_digits(text: [u8], from: Int, to: Int) {
   if from < to { passes_digits(text, from + 1, to) }
 }
 
+// The grammar reads what's printed as the cycles that it was printed from.
 proof fn cycles_read_back(text: [u8], at: Int, cycles: [List<Int>]) {
   require 0 <= at <= text.size, text[at..] == printed_cycles(cycles)
   require every cycle in cycles {
@@ -43,9 +44,6 @@ proof fn cycles_read_back(text: [u8], at: Int, cycles: [List<Int>]) {
     inside = printed_positions(cycle)
     end = at + 1 + inside.size
     prove cycles == [cycle] + cycles[1..]
-    flat_map_join([cycle], cycles[1..], each => "(".bytes + printed_positions(each) + ")".bytes)
-    prove text[at..] == "(".bytes + inside + ")".bytes + printed_cycles(cycles[1..])
-    prove text[at] == '(' and text[end] == ')'
     positions_read_back(text, at + 1, end, cycle)
     cycles_read_back(text, end + 1, cycles[1..])
   }
@@ -62,10 +60,8 @@ proof fn positions_read_back(text: [u8], from: Int, to: Int, positions: [Int]) {
 
   if positions.last() is some(last) {
     start = to - signed_decimal(last).size
-    prove text[start..to] == signed_decimal(last)
     position_reads_back(text, start, to, last)
     if positions.size > 1 {
-      prove text[start - 1] == ' '
       positions_read_back(text, from, start - 1, positions[..positions.size - 1])
     }
   }
@@ -79,8 +75,5 @@ proof fn position_reads_back(text: [u8], from: Int, to: Int, position: Int) {
   spec rest = rest_of_cycle(text, to)
   claim rest_of_cycle(text, from) == ([position] + rest.0, rest.1)
 
-  number_reads_back(position, 0)
-  int_reads_back(position, 0)
   prove every at in from..to { text[at] == decimal(position)[at - from] }
-  passes_digits(text, from, to)
 }

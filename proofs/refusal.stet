@@ -34,7 +34,6 @@ proof fn uneven_count_has_no_root(power: [Int], length: Int, count: Int, times: 
     if is_power(root.destinations, times, power) { false }
   } by {
     root_shares_out_items(root.destinations, times, power, length, strands)
-    arithmetic.is_multiple(count, count * length / (strands * length), strands)
   }
 }
 
@@ -134,8 +133,6 @@ proof fn returns_after_all_strands(
     } by {
       fewer = strands / factor
       returns_after_all_strands(root, times, power, position, length, steps, fewer)
-      arithmetic.is_multiple(fewer * length, length / factor, strands)
-      arithmetic.multiple_of_multiple(steps, fewer * length, strands)
       shares_are_whole_laps(root, times, power, position, length, steps, strands)
     }
   }
@@ -159,11 +156,9 @@ proof fn shares_are_whole_laps(
   claim steps % (strands * length) == 0
 
   share = steps / strands
-  prove share * times == times / strands * steps
   laps_return(root, position, steps, times / strands)
   power_of_power_repeats(root, times, power, position, share)
   only_whole_laps_return(power, position, length, share)
-  arithmetic.is_multiple(steps, share / length, strands * length)
 }
 
 proof fn only_whole_laps_return(destinations: [Int], position: Int, length: Int, times: Int) {

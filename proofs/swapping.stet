@@ -29,17 +29,7 @@ proof fn no_swaps_do_better(swaps: [(Int, Int)], destinations: [Int]) {
     before = exchanged(destinations, a, b)
     no_swaps_do_better(swaps[..swaps.size - 1], before)
     if a == b { prove before == destinations } else { one_swap_counts_once(destinations, 0, a, b) }
-  } else {
-    identity_takes_no_swaps(destinations, 0)
   }
-}
-
-proof fn identity_takes_no_swaps(destinations: [Int], at: Int) {
-  require 0 <= at <= destinations.size, every i, to in destinations { to == i }
-  decreases destinations.size - at
-  claim swaps_left(destinations, at) == 0
-
-  if at < destinations.size { identity_takes_no_swaps(destinations, at + 1) }
 }
 
 proof fn one_swap_counts_once(destinations: [Int], at: Int, a: Int, b: Int) {
@@ -60,9 +50,9 @@ proof fn one_swap_counts_once(destinations: [Int], at: Int, a: Int, b: Int) {
   prove if swapped[at] == at { swapped_rest == swapped }
   other = if a == at { b } else { a }
   if a != at and b != at {
-    prove swapped_rest == exchanged(rest, a, b)
     one_swap_counts_once(rest, at + 1, a, b)
   } else if to == at or to == other {
+    // Just one of the two has that position filled already, and the swap fills it for the other.
     prove swapped_rest == rest
   } else {
     prove swapped_rest == exchanged(rest, to, other)
