@@ -9,9 +9,11 @@
 2. Applying a permutation and then its inverse gives me my list back.
 3. Composing two permutations is the same as applying one and then the other, and a power is the same as repeating one that many times, however many that is.
 4. A root that I'm given, raised to its power, is exactly the original.
-5. I'm refused a root only if there isn't one.
+5. I'm refused a root only if there isn't one, and the reason that I'm given is true.
 6. The swaps, the cycles and the cycle notation that I'm given all rebuild the same permutation.
 7. A relabeling that I'm given turns the one permutation into the other, and I'm refused one only if there isn't one.
+8. Cycles and cycle notation that I give are followed as written, and refused only if they're malformed, overlap or leave the range.
+9. The order is the fewest repeats that bring every item back, the swaps are the fewest that would do, and the parity is that of any swaps that would.
 
 ## Other rules
 - Cycles that share a position are refused and not multiplied, since books disagree on which would be applied first.
@@ -22,3 +24,5 @@
 - `NoRoot` names one cycle length that rules a root out, though there may be others. Its `multiple_of` is necessary, but a count that meets it may still be refused for a larger one.
 - `relabeling_to` returns none for a permutation of another size, and doesn't fail.
 - In cycle notation, a number that's too large for an Int is `BadNotation`, and not `BadPosition`.
+- In cycle notation, a number may have leading zeros but no sign. Any run of blanks and commas may stand inside the parentheses, but only blanks outside them.
+- Text that has both bad notation and a bad position fails with `BadNotation`.

@@ -55,23 +55,43 @@ demo/main.stet is a longer example, with columns, cards and wires. Build it with
 | `p.relabeling_to(q)` | Labels that turn `p` into `q`, or none if their cycle lengths differ. |
 | `p.size()`, `p.destinations`, `p.sources()` | Its size, and its positions in either form. |
 
-Time and memory grow in proportion to the size, and hardly at all with the exponent. A power or a root of ten million randomly shuffled items takes about two seconds.
+Time and memory grow in proportion to the size. A power or a root of ten million randomly shuffled items takes about two seconds. The exponent is divided for each different cycle length, and not for each item, so thousands of digits add hardly anything. A million digits added about a second for ten million items with 4,472 different lengths.
 
 ## What's proved
 - A permutation never loses an item or repeats one. A list of positions is accepted exactly when it has each position once.
 - Applying a permutation and then its inverse restores any list of its size, and `a.then(b)` has the effect of `a` followed by `b`.
 - A power is the same as repeating the permutation one time after another, for an exponent of any size or sign.
+- The order is the fewest repeats, above 0, that bring every item back.
 - A root that's returned, raised to its power, is exactly the original. A root is refused only if no permutation at all would do.
+- A `NoRoot` is true: the permutation has exactly `count` cycles of that `length`, every power with that exponent has a multiple of `multiple_of` of them, and `count` isn't one.
 - `between` succeeds exactly for two arrangements of the same distinct items, and its answer turns the first into the second.
-- A permutation's swaps rebuild it.
+- A permutation's swaps rebuild it, and no fewer would do. Any swaps that make it have its parity, not counting those of a position with itself.
+- `from_cycles` succeeds exactly when its positions are in range and none is given twice. Its answer moves the items round each cycle as written, and moves no others.
+- A permutation's cycles rebuild it. Each has at least two positions and starts at its lowest, and they're in order of their starts.
+- `cycle_lengths` has one entry for each cycle, longest first.
+- `parse` accepts exactly the text that grammar.stet describes, if `from_cycles` would accept its cycles, and follows them in the same way. Other text is refused at the byte where that grammar stops.
+- A permutation prints as its cycles, and that text parses as the same permutation.
 - A relabeling that's returned turns the one permutation into the other, and none is returned only if there isn't one.
-- No index or sum in the package goes out of range, apart from a bad position given to `cycle_of`. `power` and `root` finish without a panic, given enough memory and stack.
+- A `BadPosition` or a `BadArrangement` names a position that has that fault, and a `SizeMismatch` has the two sizes.
+- No index or sum in the package goes out of range, apart from a bad position given to `cycle_of`.
+- Powers, roots, `parse`, printing, `cycles`, `cycle_lengths`, `swaps`, `parity` and `order` finish without a panic, given enough memory and stack.
 
-`apply` and `between` are generic, and their proofs are checked for lists of Text. proved.stet states the laws about several calls, and proofs/ has the lemmas.
+proved.stet states the laws about several calls, and proofs/ has the lemmas.
+
+## Where the proofs stop
+- `apply` and `between` are generic, and the laws about them are proved for lists of Text.
+- The proofs rely on the claims of `big` and of Stet's standard library.
+- grammar.stet is taken as the meaning of cycle notation. The tests compare `parse` with a second reader too.
+- Nothing is proved about time or memory.
+
+## What's checked as it runs
+`cycle_of` panics if its position is out of range. No rule above depends on a call checking its own answer.
 
 ## What's only tested
-- That `from_cycles`, `cycles`, `parse` and printing follow the cycles as written, and rebuild the same permutation.
-- `cycle_lengths`, `order` and `parity`, and that no fewer swaps would do.
-- The details in each failure, and its message.
+- Each failure's message, and which fault is named when there are several.
+- Which root or relabeling is chosen when several would do.
+- That a relabeling exists exactly when the two permutations' `cycle_lengths` are equal.
+- That permutations work as keys.
+- That each call is quick on 200,000 items, and that powers and roots still are with an exponent of over a million digits. The times above were measured by hand.
 
-The tests compare with slow models on every permutation of up to five or six items, and also use random ones and ones of 200,000 items.
+The tests also compare with slow models on every permutation of up to five or six items, and use random ones of up to 255. `parse` is given every text of up to six characters from a set of seven, as well as random and damaged text.
