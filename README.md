@@ -74,7 +74,7 @@ Time and memory grow in proportion to the size. A power or a root of ten million
 - A relabeling that's returned turns the one permutation into the other, and none is returned only if there isn't one.
 - A `BadPosition` or a `BadArrangement` names a position that has that fault, and a `SizeMismatch` has the two sizes.
 - No index or sum in the package goes out of range, apart from a bad position given to `cycle_of`.
-- Powers, roots, `parse`, printing, `cycles`, `cycle_lengths`, `swaps`, `parity` and `order` finish without a panic, given enough memory and stack.
+- With that one exception, printing and every call in the tables above finish without a panic, given enough memory and stack.
 
 proved.stet states the laws about several calls, and proofs/ has the lemmas.
 

@@ -103,10 +103,44 @@ pub fn descriptions_finish(shuffle: Permutation) {
   claim never panics except ["deep recursion"]
   claim terminates
 
+  _ = shuffle.sources()
+  for position in 0..shuffle.size() { _ = shuffle.cycle_of(position) }
   _ = shuffle.cycles()
   _ = shuffle.cycle_lengths()
   _ = shuffle.swaps()
   _ = shuffle.parity()
   _ = shuffle.order()
   _ = "{shuffle}"
+}
+
+// Any positions, cycles, swaps or arrangements get a permutation or a refusal.
+pub fn building_finishes(
+  size: Size,
+  positions: List<Int>,
+  cycles: List<List<Int>>,
+  swaps: List<(Int, Int)>,
+  before: List<Text>,
+  after: List<Text>,
+) {
+  claim never panics
+  claim terminates
+
+  _ = permutations.identity(size)
+  _ = permutations.from_destinations(positions) catch _ {}
+  _ = permutations.from_sources(positions) catch _ {}
+  _ = permutations.from_cycles(size, cycles) catch _ {}
+  _ = permutations.from_swaps(size, swaps) catch _ {}
+  _ = permutations.between(before, after) catch _ {}
+}
+
+// Using a permutation with any list, or any other permutation, gets an answer or a refusal.
+pub fn combining_finishes(shuffle: Permutation, other: Permutation, items: List<Text>) {
+  claim never panics
+  claim terminates
+
+  _ = shuffle.inverse()
+  _ = shuffle.apply(items) catch _ {}
+  _ = shuffle.then(other) catch _ {}
+  _ = shuffle.relabeled(other) catch _ {}
+  _ = shuffle.relabeling_to(other)
 }
