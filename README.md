@@ -71,7 +71,7 @@ Time and memory grow in proportion to the size. A power or a root of ten million
 - `cycle_lengths` has one entry for each cycle, longest first.
 - `parse` accepts exactly the text that grammar.stet describes, if `from_cycles` would accept its cycles, and follows them in the same way. Other text is refused at the byte where that grammar stops.
 - A permutation prints as its cycles, and that text parses as the same permutation.
-- A relabeling that's returned turns the one permutation into the other, and none is returned only if there isn't one.
+- A relabeling that's returned turns the one permutation into the other, and none is returned only if there isn't one. Two permutations of the same size have one exactly when their `cycle_lengths` are equal.
 - A `BadPosition` or a `BadArrangement` names a position that has that fault, and a `SizeMismatch` has the two sizes.
 - No index or sum in the package goes out of range, apart from a bad position given to `cycle_of`.
 - With that one exception, printing and every call in the tables above finish without a panic, given enough memory and stack.
@@ -90,7 +90,6 @@ proved.stet states the laws about several calls, and proofs/ has the lemmas.
 ## What's only tested
 - Each failure's message, and which fault is named when there are several.
 - Which root or relabeling is chosen when several would do.
-- That a relabeling exists exactly when the two permutations' `cycle_lengths` are equal.
 - That permutations work as keys.
 - That each call is quick on 200,000 items, and that powers and roots still are with an exponent of over a million digits. The times above were measured by hand.
 

@@ -67,6 +67,23 @@ pub proof fn relabeling_is_found(shuffle: Permutation, labels: Permutation) {
   claim shuffle.relabeling_to(shuffle.relabeled(labels)) is not none
 }
 
+// Two permutations of one size have a relabeling exactly when their cycle lengths are equal.
+pub proof fn cycle_lengths_decide_relabeling(shuffle: Permutation, target: Permutation) {
+  require target.size() == shuffle.size()
+  claim (shuffle.relabeling_to(target) is not none)
+    == (shuffle.cycle_lengths() == target.cycle_lengths())
+
+  lengths = shuffle.cycle_lengths()
+  target_lengths = target.cycle_lengths()
+  if shuffle.relabeling_to(target) is not none {
+    prove every length in lengths + target_lengths {
+      lengths.count_of(length) == target_lengths.count_of(length)
+    }
+
+    permutation_sorted(lengths, target_lengths, (a, b) => a > b)
+  }
+}
+
 // Whatever was made by repeating a permutation has a root.
 pub proof fn root_is_found(shuffle: Permutation, times: Int) {
   claim shuffle.power(times).root(times) succeeds

@@ -28,6 +28,8 @@ pub fn Permutation.relabeling_to(self, target: Permutation) -> Permutation? {
     }
   }
 
+  claim (result is not none) == have_same_cycle_lengths(@destinations, target.destinations)
+
   if target.size() != @size() { return none }
   index = @cycle_index()
   target_index = target.cycle_index()
@@ -43,6 +45,8 @@ pub fn Permutation.relabeling_to(self, target: Permutation) -> Permutation? {
         )
       }
 
+      proof index_counts_cycles(@destinations, index, length)
+      proof index_counts_cycles(target.destinations, target_index, length)
       return none
     }
   }
@@ -50,7 +54,14 @@ pub fn Permutation.relabeling_to(self, target: Permutation) -> Permutation? {
   labels =
     index.places.map(place => target_index.position_at(place.length, place.rank, place.offset))
   proof same_places_relabel(labels, @destinations, index, target.destinations, target_index)
+  proof relabeling_keeps_all_counts(labels, @destinations, index, target.destinations, target_index)
   Permutation { destinations: labels }
+}
+
+// Whether two permutations have as many items as each other, in all and in cycles of each length.
+pub spec fn have_same_cycle_lengths(a: [Int], b: [Int]) -> Bool {
+  a.size == b.size
+    and every length: Int { items_in_cycles(a, length) == items_in_cycles(b, length) }
 }
 
 // Whether `target` moves labels[a] to labels[b] wherever `original` moves a to b.

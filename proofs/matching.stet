@@ -30,6 +30,38 @@ proof fn moves_to_next_place(destinations: [Int], index: CycleIndex, position: I
   claim index.is_at(destinations[position], place.length, place.rank, next)
 }
 
+// Labels can be undone, so neither permutation has more cycles of any length than the other.
+proof fn relabeling_keeps_all_counts(
+  labels: [Int],
+  original: [Int],
+  index: CycleIndex,
+  target: [Int],
+  target_index: CycleIndex,
+) {
+  require is_rearrangement(original), index.describes(original), relabels(labels, original, target)
+  require is_rearrangement(target), target_index.describes(target)
+  claim have_same_cycle_lengths(original, target)
+
+  fills_every_position(labels)
+  back = range_list(0, labels.size).map(label => Int(labels.find(label) else 0))
+  prove every label, position in back { labels.get(position) == label }
+  prove relabels(back, target, original)
+  prove every length: Int {
+    items_in_cycles(original, length) == items_in_cycles(target, length)
+  } by {
+    if index.count(length) > 0 {
+      relabeling_keeps_count(labels, original, index, target, target_index, length)
+    }
+
+    if target_index.count(length) > 0 {
+      relabeling_keeps_count(back, target, target_index, original, index, length)
+    }
+
+    index_counts_cycles(original, index, length)
+    index_counts_cycles(target, target_index, length)
+  }
+}
+
 proof fn relabeling_keeps_count(
   labels: [Int],
   original: [Int],
