@@ -24,6 +24,11 @@ test "each call handles a large permutation, whether its cycles are long, short 
   expect permutations.parse(p.size(), "{p}") == p
   expect permutations.from_swaps(p.size(), p.swaps()) == p
   expect p.swaps().size == p.size() - p.cycle_lengths().size
+  expect (p.parity() == :even) == (p.cycle_lengths().count(length => length % 2 == 0) % 2 == 0)
+  expect p.cycles().all(cycle => p.cycle_of(cycle[0]) == cycle)
+  expect permutations.from_sources(p.sources()) == p
+  expect permutations.from_cycles(p.size(), p.cycles()) == p
+  expect p.power(0) == permutations.identity(p.size())
   expect permutations.between(power.destinations, p.apply(power.destinations)) == p
   expect p.relabeling_to(p.inverse()) is some(labels) and p.relabeled(labels) == p.inverse()
 }
