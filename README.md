@@ -79,7 +79,7 @@ Time and memory grow in proportion to the size. A power or a root of ten million
 proved.stet states the laws about several calls, and proofs/ has the lemmas.
 
 ## Where the proofs stop
-- `apply` and `between` are generic, and the laws about them are proved for lists of Text.
+- `apply` and `between` are generic, and the laws about them are proved for lists of Text. The tests also try other types, such as floats and records.
 - The proofs rely on the claims of `big` and of Stet's standard library.
 - grammar.stet is taken as the meaning of cycle notation. The tests compare `parse` with a second reader too.
 - Nothing is proved about time or memory.

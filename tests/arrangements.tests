@@ -28,3 +28,11 @@ test "a permutation is recovered from what it did" (items: Set<Text>, seed: u32)
   p = shuffled(before.size, seed)
   expect permutations.between(before, p.apply(before)) == p
 }
+
+data Card { rank: u8, suit: Text }
+
+test "records can be arranged too" (cards: Set<Card>, seed: u32) {
+  before = cards.keys()
+  p = shuffled(before.size, seed)
+  expect permutations.between(before, p.apply(before)) == p
+}

@@ -40,6 +40,15 @@ test "the inverse restores any list" (items: List<Text>, seed: u32) {
   expect p.inverse().apply(p.apply(items)) == items
 }
 
+test "it restores floats to the bit, though == can't tell that" {
+  items = [0.0, -0.0, 0.0 / 0.0, F64.infinity()]
+  bits = items.map(item => item.bits())
+  expect Set.of(bits).size == items.size
+  for p in all_of_size(items.size) {
+    expect p.inverse().apply(p.apply(items)).map(item => item.bits()) == bits
+  }
+}
+
 test "composing applies the first and then the second" (size: u8, seed: u32, other_seed: u32) {
   first = shuffled(size, seed)
   second = shuffled(size, other_seed)

@@ -1,4 +1,6 @@
 import permutations
+import sim
+import tasks
 import ./helpers { all_of_size, of, shuffled }
 
 test "cycles start at their lowest position, and leave out what doesn't move" {
@@ -40,4 +42,11 @@ test "cycles that overlap or leave the range are refused" {
 test "the cycles rebuild the permutation" {
   size = each(0..=6)
   for p in all_of_size(size) { expect permutations.from_cycles(size, p.cycles()) == p }
+}
+
+test "asking for the cycle of a position that's out of range panics" {
+  sim.allow_panics(1)
+  p = of([1, 0])
+  position = each(-1, 2, Int.min_value(), Int.max_value())
+  expect tasks.isolated(() => p.cycle_of(position)) fails tasks.StopReport { reason: :panic, .. }
 }
