@@ -3,6 +3,8 @@
 ## Open questions about the spec
 - **Does "restores any list" cover a list of another size?** Here a permutation has a size, and a list or a second permutation of another size is refused. A row with one column too many is more likely a mistake than a wish to leave that column alone.
 - **Does "a list of positions" say where each item goes, or where it comes from?** Both readings are common, and each is the other's inverse. So there's a constructor for each, and its name says which.
+- **Should a refused root say how many cycles would be enough?** Here `multiple_of` is the first multiple that the count misses. So for an 8th root, one swap is told that it needs a multiple of 2, two swaps a multiple of 4, and four swaps a multiple of 8. Saying 8 at once would help more, but that number can outgrow an Int, and for a 0th root there's none, so `NoRoot` would have to change.
+- **Should a number with leading zeros be refused in cycle notation?** Here it's accepted, so that padded positions such as `(01 02)` can be read. But commas separate positions, so `(5 1,002)` is read as `(5 1 2)`, with no warning. Refusing them would catch some thousands separators, though not the one in `1,234`.
 
 ## Rules that must always hold
 1. A permutation never loses an item or repeats one, and input that would is refused.

@@ -1,5 +1,5 @@
-// A power turns each cycle by the exponent's remainder, so a huge one costs no more than a small
-// one.
+// A power turns each cycle by the exponent's remainder, so a huge one only costs a long division
+// for each different cycle length.
 part of permutations
 
 // Returns the permutation that repeats this one `times` times. A negative number repeats its

@@ -4,7 +4,8 @@
 part of permutations
 
 // There's no root, since the permutation has `count` cycles of this length, and any power with the
-// given exponent has a multiple of `multiple_of`.
+// given exponent has a multiple of `multiple_of`. A count that meets that may still be refused for
+// a larger multiple.
 pub data NoRoot { length: Int, count: Int, multiple_of: Int }
 
 NoRoot is Shown {
