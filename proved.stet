@@ -76,10 +76,6 @@ pub proof fn cycle_lengths_decide_relabeling(shuffle: Permutation, target: Permu
   lengths = shuffle.cycle_lengths()
   target_lengths = target.cycle_lengths()
   if shuffle.relabeling_to(target) is not none {
-    prove every length in lengths + target_lengths {
-      lengths.count_of(length) == target_lengths.count_of(length)
-    }
-
     permutation_sorted(lengths, target_lengths, (a, b) => a > b)
   }
 }

@@ -45,6 +45,8 @@ proof fn relabeling_keeps_all_counts(
   fills_every_position(labels)
   back = range_list(0, labels.size).map(label => Int(labels.find(label) else 0))
   prove every label, position in back { labels.get(position) == label }
+
+  // The inverse labels lead from the target to the original, so each count bounds the other.
   prove relabels(back, target, original)
   prove every length: Int {
     items_in_cycles(original, length) == items_in_cycles(target, length)
