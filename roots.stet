@@ -3,14 +3,18 @@
 // shared out evenly.
 part of permutations
 
-// There's no root, since the permutation has `count` cycles of this length, and any power with the
-// given exponent has a multiple of `multiple_of`. A count that meets that may still be refused for
-// a larger multiple.
-pub data NoRoot { length: Int, count: Int, multiple_of: Int }
+// There's no root, since the permutation has `count` cycles of this length. With the given
+// exponent, such cycles rule a root out exactly when their count isn't a multiple of `multiple_of`,
+// or if that's none, whenever there are any. Other lengths may be at fault too.
+//
+// `multiple_of` is the largest divisor of the exponent whose prime factors all divide the length.
+// It's none if the exponent is 0, or if that divisor is too large for an Int.
+pub data NoRoot { length: Int, count: Int, multiple_of: Int? }
 
 NoRoot is Shown {
   fn text(self) -> Text {
-    "there's no such root: the number of cycles of length {@length} is {@count}, and would have to be a multiple of {@multiple_of}"
+    needed = if @multiple_of is some(multiple) { "a multiple of {multiple}" } else { "0" }
+    "there's no such root: the number of cycles of length {@length} is {@count}, and would have to be {needed}"
   }
 }
 
@@ -36,17 +40,9 @@ pub fn Permutation.big_root(self, times: big.Integer) -> Permutation fails NoRoo
     invariant every done, _ in index.by_length { _rest.has(done) or weaves.has(done) }
     invariant every done, weave in weaves { weave.fits(done, index.count(done), times.value()) }
 
-    proof cycles_fit(@destinations, index, length)
     weaves[length] = plan_weave(length, cycles.size, times) catch refusal {
       proof index_counts_cycles(@destinations, index, length)
-      proof uneven_count_has_no_root(
-        @destinations,
-        length,
-        cycles.size,
-        times.value(),
-        refusal.multiple_of,
-      )
-      proof powers_have_multiple(length, times.value(), refusal.multiple_of)
+      proof refusal_is_right(@destinations, times.value(), refusal)
       fail refusal
     }
   }
@@ -61,14 +57,16 @@ pub spec fn has_no_root(destinations: [Int], times: Int) -> Bool {
   every root: Permutation { not is_power(root.destinations, times, destinations) }
 }
 
-// Whether a permutation has the cycles that this refusal says it has, and their count isn't the
-// multiple that it would have to be.
+// Whether a permutation has the cycles that this refusal says it has, and their count isn't what it
+// would have to be.
 pub spec fn NoRoot.is_true_of(self, destinations: [Int], times: Int) -> Bool {
   @length > 0
     and has_cycles(destinations, @length, @count)
-    and @multiple_of > 0
-    and @count % @multiple_of != 0
-    and is_multiple_needed(@multiple_of, @length, times)
+    and if @multiple_of is some(multiple) {
+      multiple > 0 and @count % multiple != 0 and is_multiple_needed(multiple, @length, times)
+    } else {
+      @count > 0 and is_length_ruled_out(@length, times)
+    }
 }
 
 // Whether any permutation of any size, repeated `times` times, has a multiple of this many cycles
@@ -80,6 +78,17 @@ pub spec fn is_multiple_needed(multiple_of: Int, length: Int, times: Int) -> Boo
     every power: Permutation {
       if is_power(root.destinations, times, power.destinations) {
         items_in_cycles(power.destinations, length) % (multiple_of * length) == 0
+      }
+    }
+  }
+}
+
+// Whether no permutation of any size, repeated `times` times, has a cycle of this length.
+pub spec fn is_length_ruled_out(length: Int, times: Int) -> Bool {
+  every root: Permutation {
+    every power: Permutation {
+      if is_power(root.destinations, times, power.destinations) {
+        items_in_cycles(power.destinations, length) == 0
       }
     }
   }
@@ -102,33 +111,31 @@ spec fn Weave.fits(self, length: Int, count: Int, times: Int) -> Bool {
 
 fn plan_weave(length: Int, count: Int, times: big.Integer) -> Weave fails NoRoot {
   require length > 0, count > 0
-  proved require count * length <= Int.max_value()
   claim if succeeds { result.fits(length, count, times.value()) }
   claim if fails NoRoot(refusal) {
-    refusal.length == length
-      and refusal.count == count
-      and are_strands_needed(refusal.multiple_of, length, times.value())
-      and count % refusal.multiple_of != 0
+    refusal.length == length and refusal.count == count and refusal.lacks_strands(times.value())
   }
 
   // Each factor that the exponent shares with the length multiplies the strands. What's left of the
-  // exponent then has an inverse, which is the turn.
-  var strands = 1, stride = count, rounds = copy times
+  // exponent then has an inverse, which is the turn. The strands at least double each time, so even
+  // a huge exponent, or 0, takes at most 63 passes.
+  var strands = 1, rounds = copy times
   loop {
-    invariant strands > 0 and stride > 0 and strands * stride == count
-    invariant rounds.value() * strands == times.value()
+    invariant strands > 0 and rounds.value() * strands == times.value()
 
     // No root could do with fewer strands, which is what makes a refusal right.
     invariant are_strands_needed(strands, length, times.value())
-    decreases stride
+    decreases Int.max_value() - strands
 
     common = arithmetic.common(rounds, length)
-    if common.divisor == 1 { return Weave { strands, stride, turn: common.multiplier } }
-    proof more_strands_needed(strands, common.divisor, length, times.value(), stride)
+    if common.divisor == 1 {
+      if count % strands != 0 { fail NoRoot { length, count, multiple_of: strands } }
+      return Weave { strands, stride: count / strands, turn: common.multiplier }
+    }
 
-    strands *= common.divisor
-    if stride % common.divisor != 0 { fail NoRoot { length, count, multiple_of: strands } }
-    stride /= common.divisor
+    proof more_strands_needed(strands, common.divisor, length, times.value())
+    strands = strands.checked_mul(common.divisor)
+      else fail NoRoot { length, count, multiple_of: none }
     rounds = arithmetic.without_factor(rounds, common.divisor)
   }
 }

@@ -18,11 +18,51 @@ spec fn are_strands_needed(strands: Int, length: Int, times: Int) -> Bool {
     })
 }
 
-proof fn more_strands_needed(strands: Int, factor: Int, length: Int, times: Int, stride: Int) {
+// Whether more strands are needed than an Int can count.
+spec fn are_too_many_strands_needed(length: Int, times: Int) -> Bool {
+  any strands: arithmetic.Whole {
+    strands.value > Int.max_value() and are_strands_needed(strands.value, length, times)
+  }
+}
+
+// Whether the cycles can't be shared out among the strands that are needed.
+spec fn NoRoot.lacks_strands(self, times: Int) -> Bool {
+  if @multiple_of is some(strands) {
+    strands > 0 and are_strands_needed(strands, @length, times) and @count % strands != 0
+  } else {
+    @count > 0 and are_too_many_strands_needed(@length, times)
+  }
+}
+
+proof fn more_strands_needed(strands: Int, factor: Int, length: Int, times: Int) {
   require are_strands_needed(strands, length, times), strands > 0, times % strands == 0
-  require 2 <= factor <= length, length % factor == 0, times / strands % factor == 0, stride > 0
+  require 2 <= factor <= length, length % factor == 0, times / strands % factor == 0
   claim are_strands_needed(strands * factor, length, times)
-  claim if stride % factor != 0 { strands * stride % (strands * factor) != 0 }
+  claim if strands * factor > Int.max_value() { are_too_many_strands_needed(length, times) }
+
+  more = arithmetic.Whole { value: strands * factor }
+  prove are_strands_needed(more.value, length, times)
+}
+
+proof fn refusal_is_right(power: [Int], times: Int, refusal: NoRoot) {
+  require is_rearrangement(power), refusal.length > 0, refusal.lacks_strands(times)
+  require has_cycles(power, refusal.length, refusal.count), power.size <= Int.max_value()
+  claim has_no_root(power, times) and refusal.is_true_of(power, times)
+
+  if refusal.multiple_of is some(strands) {
+    uneven_count_has_no_root(power, refusal.length, refusal.count, times, strands)
+    powers_have_multiple(refusal.length, times, strands)
+  } else {
+    prove every strands: arithmetic.Whole {
+      if strands.value > Int.max_value()
+          and are_strands_needed(strands.value, refusal.length, times) {
+        has_no_root(power, times) and is_length_ruled_out(refusal.length, times)
+      }
+    } by {
+      uneven_count_has_no_root(power, refusal.length, refusal.count, times, strands.value)
+      powers_have_none(refusal.length, times, strands.value)
+    }
+  }
 }
 
 proof fn uneven_count_has_no_root(power: [Int], length: Int, count: Int, times: Int, strands: Int) {
@@ -45,6 +85,22 @@ proof fn powers_have_multiple(length: Int, times: Int, strands: Int) {
     every power: Permutation {
       if is_power(root.destinations, times, power.destinations) {
         items_in_cycles(power.destinations, length) % (strands * length) == 0
+      }
+    }
+  } by {
+    root_shares_out_items(root.destinations, times, power.destinations, length, strands)
+  }
+}
+
+// No permutation has that many items, so the only multiple that it can have is 0.
+proof fn powers_have_none(length: Int, times: Int, strands: Int) {
+  require length > 0, are_strands_needed(strands, length, times), strands > Int.max_value()
+  claim is_length_ruled_out(length, times)
+
+  prove every root: Permutation {
+    every power: Permutation {
+      if is_power(root.destinations, times, power.destinations) {
+        items_in_cycles(power.destinations, length) == 0
       }
     }
   } by {

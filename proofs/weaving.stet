@@ -162,19 +162,3 @@ proof fn rounds_agree(
     }
   }
 }
-
-// The cycles of one length don't overlap, so they can't have more items than there are positions.
-proof fn cycles_fit(destinations: [Int], index: CycleIndex, length: Int) {
-  require index.describes(destinations), index.count(length) > 0
-  claim index.count(length) * length <= destinations.size
-
-  cycles = index.by_length[length]
-  slots = range_list(0, cycles.size * length)
-
-  positions = slots.map(slot => cycles[slot / length][slot % length])
-  prove every slot, position in positions {
-    index.is_at(position, length, slot / length, slot % length)
-  }
-
-  pigeonhole_in_range(positions, position => position, 0, destinations.size)
-}

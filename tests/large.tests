@@ -59,10 +59,8 @@ test "a large permutation has powers and roots with huge exponents" {
   expect p.big_root(coprime).big_power(coprime) == p
 }
 
-test "a root with a huge exponent is refused as soon as the cycles run out" {
+test "a root with a huge exponent is refused without dividing out all its factors" {
   set_time_limit(30s)
   times = big.Integer.from_int(1).shl(1 << 22)
-
-  // There are 32 * 3125 swaps.
-  expect large(:short).big_root(times) fails NoRoot { length: 2, count: 100_000, multiple_of: 64 }
+  expect large(:short).big_root(times) fails NoRoot { length: 2, count: 100_000, multiple_of: none }
 }
