@@ -1,7 +1,7 @@
 // Laws about several calls, stated as a user of the package would see them. This file is only here
 // for its proofs, and can't be imported.
 import big
-import ./permutations { Permutation }
+import ./permutations { NoRoot, Permutation }
 
 // Applying a permutation and then its inverse restores any list.
 pub proof fn inverse_restores(shuffle: Permutation, items: List<Text>) {
@@ -83,6 +83,25 @@ pub proof fn cycle_lengths_decide_relabeling(shuffle: Permutation, target: Permu
 // Whatever was made by repeating a permutation has a root.
 pub proof fn root_is_found(shuffle: Permutation, times: Int) {
   claim shuffle.power(times).root(times) succeeds
+}
+
+// The multiple that a refusal names depends on the length and the exponent alone.
+pub proof fn multiple_ignores_count(shuffle: Permutation, other: Permutation, times: big.Integer) {
+  claim if shuffle.big_root(times) fails NoRoot(first)
+      and other.big_root(times) fails NoRoot(second) {
+    if first.length == second.length { first.multiple_of == second.multiple_of }
+  }
+}
+
+// That multiple is enough. A permutation that meets it has a root, or is refused for another
+// length.
+pub proof fn multiple_is_enough(shuffle: Permutation, other: Permutation, times: big.Integer) {
+  claim if shuffle.big_root(times) fails NoRoot(first)
+      and first.multiple_of is some(multiple)
+      and other.cycle_lengths().count_of(first.length) % multiple == 0
+      and other.big_root(times) fails NoRoot(second) {
+    second.length != first.length
+  }
 }
 
 // Any exponent gets an answer or a refusal.

@@ -24,6 +24,7 @@ pub fn Permutation.root(self, times: Int) -> Permutation fails NoRoot {
   claim if succeeds { is_power(result.destinations, times, @destinations) }
   claim if fails { has_no_root(@destinations, times) }
   claim if fails NoRoot(refusal) { refusal.is_true_of(@destinations, times) }
+  claim if fails NoRoot(refusal) { refusal.has_whole_multiple(times) }
 
   @big_root(big.Integer.from_int(times))
 }
@@ -33,6 +34,7 @@ pub fn Permutation.big_root(self, times: big.Integer) -> Permutation fails NoRoo
   claim if succeeds { is_power(result.destinations, times.value(), @destinations) }
   claim if fails { has_no_root(@destinations, times.value()) }
   claim if fails NoRoot(refusal) { refusal.is_true_of(@destinations, times.value()) }
+  claim if fails NoRoot(refusal) { refusal.has_whole_multiple(times.value()) }
 
   index = @cycle_index()
   var weaves = Map<Int, Weave>()
@@ -67,6 +69,18 @@ pub spec fn NoRoot.is_true_of(self, destinations: [Int], times: Int) -> Bool {
     } else {
       @count > 0 and is_length_ruled_out(@length, times)
     }
+}
+
+// Whether `multiple_of` is the largest divisor of the exponent that's a product of factors of the
+// length, or is none when some such divisor is too large for an Int.
+pub spec fn NoRoot.has_whole_multiple(self, times: Int) -> Bool {
+  if @multiple_of is some(multiple) {
+    are_strands_needed(multiple, @length, times) and every other: arithmetic.Whole {
+      if are_strands_needed(other.value, @length, times) { other.value <= multiple }
+    }
+  } else {
+    are_too_many_strands_needed(@length, times)
+  }
 }
 
 // Whether any permutation of any size, repeated `times` times, has a multiple of this many cycles
@@ -116,6 +130,8 @@ fn plan_weave(length: Int, count: Int, times: big.Integer) -> Weave fails NoRoot
     refusal.length == length and refusal.count == count and refusal.lacks_strands(times.value())
   }
 
+  claim if fails NoRoot(refusal) { refusal.has_whole_multiple(times.value()) }
+
   // Each factor that the exponent shares with the length multiplies the strands. What's left of the
   // exponent then has an inverse, which is the turn. The strands at least double each time, so even
   // a huge exponent, or 0, takes at most 63 passes.
@@ -129,6 +145,12 @@ fn plan_weave(length: Int, count: Int, times: big.Integer) -> Weave fails NoRoot
 
     common = arithmetic.common(rounds, length)
     if common.divisor == 1 {
+      prove every other: arithmetic.Whole {
+        if are_strands_needed(other.value, length, times.value()) { other.value <= strands }
+      } by {
+        no_more_strands_needed(strands, rounds.value(), common.multiplier, length, other.value)
+      }
+
       if count % strands != 0 { fail NoRoot { length, count, multiple_of: strands } }
       return Weave { strands, stride: count / strands, turn: common.multiplier }
     }

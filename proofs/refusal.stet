@@ -44,6 +44,33 @@ proof fn more_strands_needed(strands: Int, factor: Int, length: Int, times: Int)
   prove are_strands_needed(more.value, length, times)
 }
 
+// Once the rest of the exponent has an inverse, none of the length's factors is left in it. So the
+// strands have them all, and any other number that's needed divides them.
+proof fn no_more_strands_needed(strands: Int, rounds: Int, turn: Int, length: Int, other: Int) {
+  require strands > 0, length > 0, (turn * rounds - 1) % length == 0
+  require are_strands_needed(other, length, rounds * strands)
+  decreases other
+  claim 0 < other <= strands and strands % other == 0
+
+  if other > 1 {
+    prove every factor in 2..length + 1 {
+      if length % factor == 0
+          and other % factor == 0
+          and are_strands_needed(other / factor, length, rounds * strands) {
+        strands % other == 0
+      }
+    } by {
+      fewer = other / factor
+      no_more_strands_needed(strands, rounds, turn, length, fewer)
+      spare = strands / fewer
+      prove rounds * spare % factor == 0
+      prove (turn * rounds - 1) % factor == 0
+      prove spare % factor == 0
+      arithmetic.is_multiple(strands, spare / factor, other)
+    }
+  }
+}
+
 proof fn refusal_is_right(power: [Int], times: Int, refusal: NoRoot) {
   require is_rearrangement(power), refusal.length > 0, refusal.lacks_strands(times)
   require has_cycles(power, refusal.length, refusal.count), power.size <= Int.max_value()
