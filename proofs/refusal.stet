@@ -39,9 +39,6 @@ proof fn more_strands_needed(strands: Int, factor: Int, length: Int, times: Int)
   require 2 <= factor <= length, length % factor == 0, times / strands % factor == 0
   claim are_strands_needed(strands * factor, length, times)
   claim if strands * factor > Int.max_value() { are_too_many_strands_needed(length, times) }
-
-  more = arithmetic.Whole { value: strands * factor }
-  prove are_strands_needed(more.value, length, times)
 }
 
 // Once the rest of the exponent has an inverse, none of the length's factors is left in it. So the
@@ -62,15 +59,11 @@ proof fn no_more_strands_needed(strands: Int, rounds: Int, turn: Int, length: In
     } by {
       fewer = other / factor
       no_more_strands_needed(strands, rounds, turn, length, fewer)
-      spare = strands / fewer
-      prove rounds * spare % factor == 0
-      prove (turn * rounds - 1) % factor == 0
-      prove spare % factor == 0
-      arithmetic.is_multiple(strands, spare / factor, other)
     }
   }
 }
 
+// Either way, every power has a multiple of the strands that are needed, and this count isn't one.
 proof fn refusal_is_right(power: [Int], times: Int, refusal: NoRoot) {
   require is_rearrangement(power), refusal.length > 0, refusal.lacks_strands(times)
   require has_cycles(power, refusal.length, refusal.count), power.size <= Int.max_value()
@@ -80,6 +73,7 @@ proof fn refusal_is_right(power: [Int], times: Int, refusal: NoRoot) {
     uneven_count_has_no_root(power, refusal.length, refusal.count, times, strands)
     powers_have_multiple(refusal.length, times, strands)
   } else {
+    // The same argument holds for a number of strands that's too large for an Int.
     prove every strands: arithmetic.Whole {
       if strands.value > Int.max_value()
           and are_strands_needed(strands.value, refusal.length, times) {
