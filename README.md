@@ -45,7 +45,7 @@ demo/main.stet is a longer example, with columns, cards and wires. Build it with
 | `p.apply(items)` | A rearranged copy of the items. |
 | `p.then(q)`, `p.inverse()` | `p` followed by `q`, and the permutation that undoes `p`. |
 | `p.power(times)` | `p` repeated, or its inverse if `times` is negative. `big_power` takes a `big.Integer`. |
-| `p.root(times)` | A permutation whose `power(times)` is `p`. If there's none, it fails with a `NoRoot` that names the cycles at fault. `big_root` takes a `big.Integer`. |
+| `p.root(times)` | A permutation whose `power(times)` is `p`. If there's none, it fails with a `NoRoot` that names one length of cycle at fault, as described below. `big_root` takes a `big.Integer`. |
 | `p.order()` | The fewest repeats that bring every item back, as a `big.Integer`. |
 | `p.swaps()`, `p.parity()` | The fewest swaps that make `p`, and whether their number is `:even` or `:odd`. |
 | `p.cycles()` | The cycles of the positions that move. |
@@ -55,6 +55,14 @@ demo/main.stet is a longer example, with columns, cards and wires. Build it with
 | `p.relabeling_to(q)` | Labels that turn `p` into `q`, or none if their cycle lengths differ. |
 | `p.size()`, `p.destinations`, `p.sources()` | Its size, and its positions in either form. |
 
+## When a root is refused
+A `NoRoot` has the `length` of some cycles that rule the root out, their `count`, and `multiple_of`, which says how many would be enough. With the same exponent, cycles of that length rule out a root exactly when their count isn't a multiple of it. It names only one length, though others may be at fault too.
+
+`multiple_of` is the largest divisor of the exponent, taken without its sign, whose prime factors all divide the length. So an 8th root needs the swaps to number a multiple of 8, however many there are now, and a 20th root needs a multiple of 4 cycles of length 6.
+
+It's an `Int?`, and is none if the exponent is 0 or that divisor is too large for an Int. Then no permutation with a cycle of that length has such a root, and the message ends "and would have to be 0".
+
+## Time and memory
 Time and memory grow in proportion to the size. A power or a root of ten million randomly shuffled items takes about two seconds. The exponent is divided for each different cycle length, and not for each item, so thousands of digits add hardly anything. A million digits added about a second for ten million items with 4,472 different lengths.
 
 ## What's proved
@@ -63,7 +71,9 @@ Time and memory grow in proportion to the size. A power or a root of ten million
 - A power is the same as repeating the permutation one time after another, for an exponent of any size or sign.
 - The order is the fewest repeats, above 0, that bring every item back.
 - A root that's returned, raised to its power, is exactly the original. A root is refused only if no permutation at all would do.
-- A `NoRoot` is true: the permutation has exactly `count` cycles of that `length`, every power with that exponent has a multiple of `multiple_of` of them, and `count` isn't one.
+- A `NoRoot` is true: the permutation has exactly `count` cycles of that `length`, every power with that exponent has a multiple of `multiple_of` of them, and `count` isn't one. If `multiple_of` is none, the permutation has such a cycle, and no power with that exponent has any.
+- That many would be enough: with the same exponent, a permutation that has a multiple of `multiple_of` such cycles is never refused for that length. So it has a root, unless another length rules one out.
+- `multiple_of` is the largest divisor of the exponent that's a product of factors of the length, or none exactly when there's such a divisor too large for an Int. So it depends on the length and the exponent alone.
 - `between` succeeds exactly for two arrangements of the same distinct items, and its answer turns the first into the second.
 - A permutation's swaps rebuild it, and no fewer would do. Any swaps that make it have its parity, not counting those of a position with itself.
 - `from_cycles` succeeds exactly when its positions are in range and none is given twice. Its answer moves the items round each cycle as written, and moves no others.
@@ -91,6 +101,6 @@ proved.stet states the laws about several calls, and proofs/ has the lemmas.
 - Each failure's message, and which fault is named when there are several.
 - Which root or relabeling is chosen when several would do.
 - That permutations work as keys.
-- That each call is quick on 200,000 items, and that powers and roots still are with an exponent of over a million digits. The times above were measured by hand.
+- That each call is quick on 200,000 items, and that powers, roots and refusals still are with an exponent of over a million digits. The times above were measured by hand.
 
 The tests also compare with slow models on every permutation of up to five or six items, and use random ones of up to 255. `parse` is given every text of up to six characters from a set of seven, as well as random and damaged text.
