@@ -27,6 +27,8 @@ demo/main.stet is a longer example, with columns, cards and wires. Build it with
 - Positions count from 0, in cycle notation too. `(0 1 2)` moves the item at 0 to 1, the one at 1 to 2, and the one at 2 to 0.
 - `a.then(b)` applies `a` first. Swaps are made from first to last.
 - A permutation has a size. Using it with a list or a permutation of another size fails with `SizeMismatch`.
+- A size is trusted. One that's too large for memory stops the program, so limit any size that comes from outside before you pass it.
+- Cycle notation has no thousands separators. Inside the parentheses a comma always separates two positions, and leading zeros are accepted, so `(5 1,002)` means `(5 1 2)`.
 - Permutations can be compared with `==`, and used as keys. They print in cycle notation.
 
 ## Calls
@@ -36,7 +38,7 @@ demo/main.stet is a longer example, with columns, cards and wires. Build it with
 | `from_destinations([2, 0, 1])` | Where each item goes. Here item 0 goes last. | `BadPosition` |
 | `from_sources([2, 0, 1])` | Where each item comes from. Here item 2 comes first. | `BadPosition` |
 | `from_cycles(size, [[0, 1], [2, 4, 3]])` | Cycles that don't overlap. | `BadPosition` |
-| `parse(size, "(0 1)(2 4 3)")` | The same, as text. Commas are allowed. | `BadNotation`, `BadPosition` |
+| `parse(size, "(0 1)(2 4 3)")` | The same, as text. Commas are allowed, but only inside the parentheses. | `BadNotation`, `BadPosition` |
 | `from_swaps(size, [(0, 1), (1, 2)])` | Swaps, which may overlap. | `BadPosition` |
 | `between(before, after)` | Two arrangements of the same distinct items. | `SizeMismatch`, `BadArrangement` |
 

@@ -11,6 +11,11 @@ test "a cycle can be written in any of the usual ways" {
   expect permutations.parse(4, text) == of([1, 2, 0, 3])
 }
 
+test "a comma separates positions, and never thousands or cycles" {
+  expect "{permutations.parse(10, "(5 1,002)")}" == "(1 2 5)"
+  expect permutations.parse(10, "(0 1),(2 3)") fails BadNotation { at: 5 }
+}
+
 test "no cycles at all are the identity" {
   expect permutations.parse(2, each("()", "", " ")) == permutations.identity(2)
 }
