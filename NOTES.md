@@ -14,6 +14,8 @@ None.
 8. Cycles and cycle notation that I give are followed as written, and refused only if they're malformed, overlap or leave the range.
 9. The order is the fewest repeats that bring every item back, the swaps are the fewest that would do, and the parity is that of any swaps that would.
 10. The multiple that a refused root tells me is both needed and enough. With the same exponent, cycles of that length rule out a root exactly when their count isn't a multiple of it. If I'm told none, any such cycle rules it out.
+11. Any repeats, way or route that I'm given does exactly what I asked, and no shorter one would. Among equally short lists of moves, it's the first in dictionary order.
+12. I'm told that something can't be done only if nothing would do it, and that it's too far only if it can be done with more moves. Reach and count are certain, and never just very likely.
 
 ## Other rules
 - A list or a permutation of another size is refused. A row with one column too many is more likely a mistake than a wish to leave that column alone.
@@ -32,3 +34,9 @@ None.
 - In cycle notation, a number may have leading zeros but no sign. Any run of blanks and commas may stand inside the parentheses, but only blanks outside them.
 - Inside the parentheses a comma always separates two positions, and never thousands, so `(5 1,002)` means `(5 1 2)`.
 - Text that has both bad notation and a bad position fails with `BadNotation`.
+- A move keeps its number even if it's the identity or repeats another. Undoing a move isn't a move.
+- A target that nothing makes is out of reach whatever the limit, and never too far.
+- The limit of a shortest way is trusted, as a size is. Any Int from 0 up will do, and a negative one panics.
+- Making a set of moves does no searching. The first question that needs to know all that the moves can make works that out, and the set remembers it.
+- Where several moves, move numbers or a route's two positions are at fault, the refusal is about the first.
+- A route from a position to itself is still refused if the position is out of range.
