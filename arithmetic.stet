@@ -91,6 +91,25 @@ pub fn least_common_multiple(number: big.Integer, other: Int) -> big.Integer {
   number.mul_int(other / common(number, other).divisor)
 }
 
+// The numbers that differ from `first` by a multiple of `period`.
+pub data Progression { first: big.Integer, period: big.Integer }
+
+// Returns those of the numbers that leave this remainder, or none if none does. This is the Chinese
+// remainder theorem, for moduli that may share a factor.
+pub fn Progression.with_remainder(self, wanted: Int, modulus: Int) -> Progression? {
+  require 0 <= wanted < modulus
+
+  // Whole periods can only close a gap that's a multiple of the common divisor.
+  shared = common(@period, modulus)
+  gap = wanted - remainder(@first, modulus)
+  if gap % shared.divisor != 0 { return none }
+
+  choices = modulus / shared.divisor
+  periods =
+    remainder(big.Integer.from_int(gap / shared.divisor).mul_int(shared.multiplier), choices)
+  Progression { first: @first.add(@period.mul_int(periods)), period: @period.mul_int(choices) }
+}
+
 pub proof fn is_multiple(number: Int, quotient: Int, divisor: Int) {
   require divisor > 0, number == quotient * divisor
   claim number % divisor == 0 and number / divisor == quotient

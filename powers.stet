@@ -78,6 +78,25 @@ pub fn Permutation.order(self) -> big.Integer {
   order
 }
 
+// Returns the fewest repeats, 0 or more, that make the target, or none if no number would.
+pub fn Permutation.repeats_to(self, target: Permutation) -> big.Integer? fails SizeMismatch {
+  @check_size(target.size())
+  index = @cycle_index()
+
+  // How far the target turns the first cycle of each length leaves one power that it could be.
+  var times = arithmetic.Progression {
+    first: big.Integer.from_int(0),
+    period: big.Integer.from_int(1),
+  }
+
+  for length, cycles in index.by_length {
+    turn = try cycles[0].find(target.destinations[cycles[0][0]])
+    times = try times.with_remainder(turn, length)
+  }
+
+  if @big_power(times.first) == target { times.first } else { none }
+}
+
 // Where the item at a position ends up after some repeats, taken one at a time. A negative number
 // of repeats goes backward.
 pub spec fn after_repeats(destinations: [Int], position: Int, times: Int) -> Int {
