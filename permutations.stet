@@ -10,6 +10,7 @@ import big
 import ./arithmetic
 
 part arrangements, cycles, cycle_index, grammar, notation, powers, relabeling, roots, swaps
+part moves
 part proofs/counting, proofs/listing, proofs/matching, proofs/reading, proofs/refusal
 part proofs/repeats, proofs/swapping, proofs/weaving
 

@@ -1,4 +1,4 @@
-import permutations { Permutation }
+import permutations { MoveSet, Permutation }
 import random
 
 // Returns every permutation of this size.
@@ -47,4 +47,16 @@ pub fn with_cycle_lengths(lengths: [Int]) -> Permutation {
   }
 
   of(destinations)
+}
+
+// Returns the set of these moves, which are given in cycle notation.
+pub fn move_set(size: Size, moves: [Str]) -> MoveSet {
+  MoveSet(size, moves.map(move => permutations.parse(size, move))) catch e { panic("{e}") }
+}
+
+// Returns the out-riffle as move 0 and the in-riffle as move 1, on an even number of cards.
+pub fn riffles(cards: Size) -> MoveSet {
+  out_riffle = of(List.filled_by(cards, i => if i == cards - 1 { i } else { 2 * i % (cards - 1) }))
+  in_riffle = of(List.filled_by(cards, i => (2 * i + 1) % (cards + 1)))
+  MoveSet(cards, [out_riffle, in_riffle]) catch e { panic("{e}") }
 }

@@ -1,0 +1,43 @@
+// A set of moves, and the questions that it answers. A way is a list of move numbers, and those
+// moves are made from first to last.
+part of permutations
+
+// Permutations of one size, numbered from 0. Any may be made any number of times, in any order.
+pub type MoveSet { pub readonly size: Size, pub readonly moves: List<Permutation> }
+
+// A move number that isn't in the set.
+pub data BadMove { number: Int }
+
+BadMove is Shown {
+  fn text(self) -> Text { "there's no move {@number}" }
+}
+
+// Every move keeps its number, even if it's the identity or repeats another.
+pub fn MoveSet.new(size: Size, take moves: List<Permutation>) -> MoveSet fails SizeMismatch {
+  for move in moves {
+    if move.size() != size { fail SizeMismatch { expected: size, found: move.size() } }
+  }
+
+  MoveSet { size, moves }
+}
+
+// Returns the permutation that these moves make, from first to last.
+pub fn MoveSet.play(self, way: [Int]) -> Permutation fails BadMove {
+  var made = identity(@size)
+  for number in way {
+    move = @moves.get(number) else fail BadMove { number }
+    made = made.followed_by(move)
+  }
+
+  made
+}
+
+// The same as `then`, for permutations that are known to have the same size.
+fn Permutation.followed_by(self, next: Permutation) -> Permutation {
+  Permutation { destinations: next.destinations_of(@destinations) }
+}
+
+// Returns where the items at these positions go.
+fn Permutation.destinations_of(self, positions: [Int]) -> List<Int> {
+  positions.map(position => @destinations[position])
+}
