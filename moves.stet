@@ -32,6 +32,21 @@ pub fn MoveSet.play(self, way: [Int]) -> Permutation fails BadMove {
   made
 }
 
+// Returns the shortest way that brings the item at one position to another, whatever happens to the
+// rest, or none if no way would. Of equally short ones, it's the first in dictionary order.
+pub fn MoveSet.route(self, from: Int, to: Int) -> List<Int>? fails BadPosition {
+  if not (0 <= from < @size) { fail :out_of_range(from) }
+  if not (0 <= to < @size) { fail :out_of_range(to) }
+
+  goal: List<Int> = [to]
+  var search = Search.new([from])
+  loop {
+    if search.steps.position(goal) is some(index) { return search.way_at(index) }
+    if search.is_finished() { return none }
+    search.deepen(@moves)
+  }
+}
+
 // The same as `then`, for permutations that are known to have the same size.
 fn Permutation.followed_by(self, next: Permutation) -> Permutation {
   Permutation { destinations: next.destinations_of(@destinations) }

@@ -60,3 +60,42 @@ pub fn riffles(cards: Size) -> MoveSet {
   in_riffle = of(List.filled_by(cards, i => (2 * i + 1) % (cards + 1)))
   MoveSet(cards, [out_riffle, in_riffle]) catch e { panic("{e}") }
 }
+
+// Returns a set of random moves. Each has at most two cycles and may leave some positions alone, so
+// that many of the sets leave targets out of reach.
+pub fn random_moves(size: Size, count: Size, seed: u32) -> MoveSet {
+  var rng = random.new(seed), moves = List<Permutation>()
+  for _ in 0..count {
+    var positions = List.filled_by(size, i => i)
+    rng.shuffle(edit positions)
+    cut = rng.below(size + 1)
+    end = cut + rng.below(size - cut + 1)
+    moves.push(permutations.from_cycles(size, [positions[..cut], positions[cut..end]]))
+  }
+
+  MoveSet(size, moves)
+}
+
+// A slow model, which returns all that the moves can make, each with its best way. It improves the
+// ways until none can be, and so relies on no order of searching.
+pub fn best_ways(set: MoveSet) -> Map<Permutation, List<Int>> {
+  var best = Map<Permutation, List<Int>>(), has_changed = true
+  best[permutations.identity(set.size)] = []
+  while has_changed {
+    has_changed = false
+    for (made, way) in (copy best).into_list() {
+      for number, move in set.moves {
+        next = made.then(move)
+        longer = way + [number]
+        if best.get(next) is some(known) and (known.size, known) <= (longer.size, longer) {
+          continue
+        }
+
+        best[next] = longer
+        has_changed = true
+      }
+    }
+  }
+
+  best
+}
