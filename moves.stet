@@ -3,7 +3,10 @@
 part of permutations
 
 // Permutations of one size, numbered from 0. Any may be made any number of times, in any order.
-pub type MoveSet { pub readonly size: Size, pub readonly moves: List<Permutation> }
+//
+// Working out all that they can make is slow, and a route or a short way doesn't need it. So the
+// first question that does need it keeps the `group`, which is why some questions edit the set.
+pub type MoveSet { pub readonly size: Size, pub readonly moves: List<Permutation>, group: Group? }
 
 // A move number that isn't in the set.
 pub data BadMove { number: Int }
@@ -18,7 +21,7 @@ pub fn MoveSet.new(size: Size, take moves: List<Permutation>) -> MoveSet fails S
     if move.size() != size { fail SizeMismatch { expected: size, found: move.size() } }
   }
 
-  MoveSet { size, moves }
+  MoveSet { size, moves, group: none }
 }
 
 // Returns the permutation that these moves make, from first to last.
@@ -30,6 +33,19 @@ pub fn MoveSet.play(self, way: [Int]) -> Permutation fails BadMove {
   }
 
   made
+}
+
+// Returns how many different permutations can be made, including the identity.
+pub fn MoveSet.count(edit self) -> big.Integer {
+  @work_out_group()
+  @known_group().count()
+}
+
+// Says whether any number of moves would make the target.
+pub fn MoveSet.can_reach(edit self, target: Permutation) -> Bool fails SizeMismatch {
+  @check_size(target)
+  @work_out_group()
+  @known_group().has(target)
 }
 
 // Returns the shortest way that brings the item at one position to another, whatever happens to the
@@ -46,6 +62,16 @@ pub fn MoveSet.route(self, from: Int, to: Int) -> List<Int>? fails BadPosition {
     search.deepen(@moves)
   }
 }
+
+fn MoveSet.check_size(self, target: Permutation) fails SizeMismatch {
+  if target.size() != @size { fail SizeMismatch { expected: @size, found: target.size() } }
+}
+
+fn MoveSet.work_out_group(edit self) {
+  if @group is none { @group = Group.new(@moves) }
+}
+
+fn MoveSet.known_group(self) -> read Group { @group else panic("the group has been worked out") }
 
 // The same as `then`, for permutations that are known to have the same size.
 fn Permutation.followed_by(self, next: Permutation) -> Permutation {

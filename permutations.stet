@@ -10,7 +10,7 @@ import big
 import ./arithmetic
 
 part arrangements, cycles, cycle_index, grammar, notation, powers, relabeling, roots, swaps
-part moves, search
+part groups, moves, search
 part proofs/counting, proofs/listing, proofs/matching, proofs/reading, proofs/refusal
 part proofs/repeats, proofs/swapping, proofs/weaving
 
