@@ -15,6 +15,9 @@ BadMove is Shown {
   fn text(self) -> Text { "there's no move {@number}" }
 }
 
+// The answer to `shortest_way`. A target that's `too_far` can be made, but not within the limit.
+pub type ShortestWay = found(List<Int>) | too_far | out_of_reach
+
 // Every move keeps its number, even if it's the identity or repeats another.
 pub fn MoveSet.new(size: Size, take moves: List<Permutation>) -> MoveSet fails SizeMismatch {
   for move in moves {
@@ -46,6 +49,25 @@ pub fn MoveSet.can_reach(edit self, target: Permutation) -> Bool fails SizeMisma
   @check_size(target)
   @work_out_group()
   @known_group().has(target)
+}
+
+// Looks for the shortest way to make the target in at most `limit` moves. Of equally short ones, it
+// finds the first in dictionary order. The limit is trusted, and a long search can outgrow memory.
+pub fn MoveSet.shortest_way(edit self, target: Permutation, limit: Int) -> ShortestWay
+    fails SizeMismatch {
+  require limit >= 0
+
+  @check_size(target)
+  var search = Search.new(identity(@size).destinations)
+  loop {
+    if search.way_by_halves(target) is some(way) {
+      return if way.size <= limit { :found(way) } else { :too_far }
+    }
+
+    if not @can_reach(target) { return :out_of_reach }
+    if search.depth >= limit - search.depth { return :too_far }
+    search.deepen(@moves)
+  }
 }
 
 // Returns the shortest way that brings the item at one position to another, whatever happens to the

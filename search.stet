@@ -43,3 +43,25 @@ fn Search.way_at(self, index: Int) -> List<Int> {
 
   backward.reversed()
 }
+
+// Returns the first way to the target that's one of the newest ways followed by any known one. So
+// a search that began with the identity finds ways of up to twice its depth.
+fn Search.way_by_halves(self, target: Permutation) -> List<Int>? {
+  var best: List<Int>? = none
+  for first in @newest..@steps.size {
+    second = @steps.position(left_to_make(@steps.key_at(first), target)) else continue
+    way = @way_at(first) + @way_at(second)
+    if best is some(known) and known.size <= way.size { continue }
+    best = way
+  }
+
+  best
+}
+
+// Returns the destinations that would take the items from this placing on to the target's.
+fn left_to_make(placing: [Int], target: Permutation) -> List<Int> {
+  var destinations = List.filled(target.size(), 0)
+  for item, position in placing { destinations[position] = target.destinations[item] }
+
+  destinations
+}
