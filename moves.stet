@@ -58,14 +58,22 @@ pub fn MoveSet.shortest_way(edit self, target: Permutation, limit: Int) -> Short
   require limit >= 0
 
   @check_size(target)
+
+  // The group will hold a permutation for each position that some item can get to. So the search
+  // goes ahead until it has as many, which finds a short way even if the group is far too large.
+  head_start = if @group is none { @widest_orbit() } else { 0 }
   var search = Search.new(identity(@size).destinations)
   loop {
     if search.way_by_halves(target) is some(way) {
       return if way.size <= limit { :found(way) } else { :too_far }
     }
 
-    if not @can_reach(target) { return :out_of_reach }
-    if search.depth >= limit - search.depth { return :too_far }
+    is_at_limit = search.depth >= limit - search.depth
+    if is_at_limit or search.is_finished() or search.steps.size >= head_start {
+      if not @can_reach(target) { return :out_of_reach }
+    }
+
+    if is_at_limit { return :too_far }
     search.deepen(@moves)
   }
 }
@@ -87,6 +95,25 @@ pub fn MoveSet.route(self, from: Int, to: Int) -> List<Int>? fails BadPosition {
 
 fn MoveSet.check_size(self, target: Permutation) fails SizeMismatch {
   if target.size() != @size { fail SizeMismatch { expected: @size, found: target.size() } }
+}
+
+// Returns the most positions that any one item can get to.
+fn MoveSet.widest_orbit(self) -> Size {
+  var is_seen = List.filled(@size, false), waiting = List<Int>(), widest: Size = 0
+  for start in 0..@size {
+    var count: Size = 0
+    waiting.push(start)
+    while waiting.pop() is some(position) {
+      if is_seen[position] { continue }
+      is_seen[position] = true
+      count += 1
+      for move in @moves { waiting.push(move.destinations[position]) }
+    }
+
+    widest = max(widest, count)
+  }
+
+  widest
 }
 
 fn MoveSet.work_out_group(edit self) {

@@ -49,6 +49,19 @@ test "the shortest way matches a slow model, on both sides of the limit" (seed: 
   }
 }
 
+// Working out all that these riffles can make would run out of time and memory.
+test "a short way is found on a deck that's too large to count" {
+  var deck = riffles(2_000)
+  way: List<Int> = [1, 0, 0, 1, 1, 0, 1, 0, 1, 1]
+  expect deck.shortest_way(deck.play(way), each(10, Int.max_value())) == :found(way)
+}
+
+// These moves make millions of permutations, and searching them would run out of time and memory.
+test "a target is soon out of reach when most of the items never move" {
+  var set = move_set(2_000, ["(0 1)", "(0 1 2 3 4 5 6 7 8 9 10 11)"])
+  expect set.shortest_way(parse(2_000, "(0 12)"), Int.max_value()) == :out_of_reach
+}
+
 test "a way to a target of another size is refused" {
   var set = move_set(3, [])
   expect set.shortest_way(identity(4), 0) fails SizeMismatch { expected: 3, found: 4 }
