@@ -1,0 +1,114 @@
+// Asks about repeats and moves at the sizes that README.md gives times for, and prints those times.
+// It fails if an answer is wrong, or takes far longer than it should.
+import big
+import permutations { MoveSet, Permutation }
+import random
+
+const million = 1_000_000
+
+// This leaves room for a slow or busy machine. Work that grew too fast would take far longer still.
+const time_limit = 30s
+
+type Failed { question: Text, problem: Text }
+
+Failed is Shown {
+  fn text(self) -> Text { "{@question}: {@problem}" }
+}
+
+fn check(
+  question: Str,
+  is_right: fn() -> Bool fails permutations.SizeMismatch | permutations.BadPosition,
+) {
+  start = Clock.monotonic()
+  if not is_right() { fail Failed { question, problem: "the answer is wrong" } }
+  time = Clock.monotonic() - start
+  Console.print("{question}: {time.ms()} ms")
+  if time > time_limit { fail Failed { question, problem: "it took too long" } }
+}
+
+fn shuffled(size: Size, seed: u32) -> Permutation {
+  var positions = List.filled_by(size, i => i), rng = random.new(seed)
+  rng.shuffle(edit positions)
+  permutations.from_destinations(positions)
+}
+
+fn riffles(cards: Size) -> MoveSet {
+  out_riffle = List.filled_by(cards, i => if i == cards - 1 { i } else { 2 * i % (cards - 1) })
+  in_riffle = List.filled_by(cards, i => (2 * i + 1) % (cards + 1))
+  MoveSet(cards, [out_riffle, in_riffle].map(list => permutations.from_destinations(list)))
+}
+
+fn swap_and_turn(size: Size) -> MoveSet {
+  turn = permutations.from_cycles(size, [List.filled_by(size, i => i)])
+  MoveSet(size, [permutations.from_swaps(size, [(0, 1)]), turn])
+}
+
+fn check_repeats() {
+  var cycles = List<List<Int>>(), start = 0
+  for length in 1..1414 {
+    cycles.push(List.filled_by(length, i => start + i))
+    start += length
+  }
+
+  for (name, shuffle) in [
+    ("random", shuffled(million, 1)),
+    ("with 1,413 cycle lengths", permutations.from_cycles(million, cycles)),
+  ] {
+    target = shuffle.inverse()
+    times = shuffle.order().sub_int(1)
+    check("Repeats on a million items, {name}", () => shuffle.repeats_to(target) == times)
+  }
+}
+
+fn check_routes() {
+  check("A route on a million cards", () => {
+    riffles(million).route(0, 999_999) == List.filled_by(20, i => (999_999 >> (19 - i)) & 1)
+  })
+
+  check("A route of a million moves", () => {
+    swap_and_turn(million).route(2, 0) == List.filled(million - 2, 1)
+  })
+}
+
+fn check_counts() {
+  var factorial = big.Integer.from_int(1)
+  for n in 1..=100 { factorial = factorial.mul_int(n) }
+
+  var set = swap_and_turn(100)
+  check("The count of a swap and a turn on 100 items", () => set.count() == factorial)
+
+  // Squares are even, and these make every even permutation.
+  var even = MoveSet(100, List.filled_by(4, i => shuffled(100, u32(i)).power(2)))
+  check("The count of four random moves on 100 items", () => even.count().mul_int(2) == factorial)
+  targets = List.filled_by(1_000, i => shuffled(100, u32(i)))
+  check("A thousand more questions about reach", () => {
+    targets.all(target => even.can_reach(target) == (target.parity() == :even))
+  })
+}
+
+fn check_ways() {
+  outer_cards = permutations.from_swaps(52, [(0, 51)])
+  check("Too far on 52 cards, with a limit of 30", () => {
+    var deck = riffles(52)
+    deck.shortest_way(outer_cards, 30) == :too_far
+  })
+
+  top_cards = permutations.from_swaps(52, [(0, 1)])
+  check("Out of reach on 52 cards, with a limit of a billion", () => {
+    var deck = riffles(52)
+    deck.shortest_way(top_cards, 1_000_000_000) == :out_of_reach
+  })
+
+  var large_deck = riffles(million)
+  target = large_deck.play([1, 0, 1, 1])
+  check("A way of 4 moves on a million cards, with a limit of a billion", () => {
+    large_deck.shortest_way(target, 1_000_000_000) == :found([1, 0, 1, 1])
+  })
+}
+
+fn main() {
+  check_repeats()
+  check_routes()
+  check_counts()
+  check_ways()
+}
