@@ -94,20 +94,87 @@ pub fn least_common_multiple(number: big.Integer, other: Int) -> big.Integer {
 // The numbers that differ from `first` by a multiple of `period`.
 pub data Progression { first: big.Integer, period: big.Integer }
 
+// Whether `first` is the least of its numbers that's 0 or more.
+pub spec fn Progression.is_reduced(self) -> Bool { 0 <= @first.value() < @period.value() }
+
+pub spec fn Progression.has(self, number: Int) -> Bool {
+  @period.value() > 0 and (number - @first.value()) % @period.value() == 0
+}
+
 // Returns those of the numbers that leave this remainder, or none if none does. This is the Chinese
 // remainder theorem, for moduli that may share a factor.
 pub fn Progression.with_remainder(self, wanted: Int, modulus: Int) -> Progression? {
   require 0 <= wanted < modulus
+  proved require @is_reduced()
+  claim if result is some(narrowed) {
+    narrowed.is_reduced()
+      and narrowed.period.value() % @period.value() == 0
+      and narrowed.period.value() % modulus == 0
+  }
+
+  claim every number: Whole {
+    if @has(number.value) and (number.value - wanted) % modulus == 0 {
+      result is some(narrowed) and narrowed.has(number.value)
+    }
+  }
 
   // Whole periods can only close a gap that's a multiple of the common divisor.
   shared = common(@period, modulus)
   gap = wanted - remainder(@first, modulus)
+  spec first = @first.value()
+  spec period = @period.value()
+  prove every number: Whole {
+    if @has(number.value) and (number.value - wanted) % modulus == 0 {
+      gap % shared.divisor == 0
+        and ((number.value - first) / period - gap / shared.divisor * shared.multiplier)
+            % (modulus / shared.divisor)
+          == 0
+    }
+  } by {
+    periods_close_gap((number.value - first) / period, period, gap, modulus, shared)
+  }
+
   if gap % shared.divisor != 0 { return none }
 
   choices = modulus / shared.divisor
   periods =
     remainder(big.Integer.from_int(gap / shared.divisor).mul_int(shared.multiplier), choices)
-  Progression { first: @first.add(@period.mul_int(periods)), period: @period.mul_int(choices) }
+  narrowed = Progression {
+    first: @first.add(@period.mul_int(periods)),
+    period: @period.mul_int(choices),
+  }
+
+  prove every number: Whole {
+    if @has(number.value) and (number.value - wanted) % modulus == 0 { narrowed.has(number.value) }
+  } by {
+    laps = (number.value - first) / period
+    prove (laps - periods) % choices == 0
+    is_multiple(number.value - narrowed.first.value(), (laps - periods) / choices, period * choices)
+  }
+
+  proof mul_monotonic(periods, choices - 1, period)
+  proof is_multiple(period * choices, period / shared.divisor, modulus)
+  narrowed
+}
+
+proof fn periods_close_gap(periods: Int, period: Int, gap: Int, modulus: Int, shared: Common) {
+  require modulus > 0, shared.divisor > 0
+  require modulus % shared.divisor == 0, period % shared.divisor == 0
+  require (shared.multiplier * period - shared.divisor) % modulus == 0
+  require (periods * period - gap) % modulus == 0
+  claim gap % shared.divisor == 0
+  claim (periods - gap / shared.divisor * shared.multiplier) % (modulus / shared.divisor) == 0
+
+  choices = modulus / shared.divisor
+  laps = (periods * period - gap) / modulus
+  spare = (shared.multiplier * period - shared.divisor) / modulus
+  is_multiple(gap, periods * (period / shared.divisor) - laps * choices, shared.divisor)
+  prove shared.multiplier * (period / shared.divisor) - 1 == spare * choices
+  is_multiple(
+    periods - gap / shared.divisor * shared.multiplier,
+    laps * shared.multiplier - periods * spare,
+    choices,
+  )
 }
 
 pub proof fn is_multiple(number: Int, quotient: Int, divisor: Int) {

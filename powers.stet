@@ -80,6 +80,22 @@ pub fn Permutation.order(self) -> big.Integer {
 
 // Returns the fewest repeats, 0 or more, that make the target, or none if no number would.
 pub fn Permutation.repeats_to(self, target: Permutation) -> big.Integer? fails SizeMismatch {
+  claim succeeds == (target.size() == @size())
+  claim if succeeds and result is some(times) {
+    times.value() >= 0 and is_power(@destinations, times.value(), target.destinations)
+  }
+
+  // If any number would do, then the result is one that's no larger.
+  claim if succeeds {
+    every other: arithmetic.Whole {
+      if other.value >= 0 and is_power(@destinations, other.value, target.destinations) {
+        result is some(times) and times.value() <= other.value
+      }
+    }
+  }
+
+  claim if fails SizeMismatch { expected, found } { expected == @size() and found == target.size() }
+
   @check_size(target.size())
   index = @cycle_index()
 
@@ -90,8 +106,34 @@ pub fn Permutation.repeats_to(self, target: Permutation) -> big.Integer? fails S
   }
 
   for length, cycles in index.by_length {
+    invariant times.is_reduced()
+    invariant every done, _ in index.by_length {
+      _rest.has(done) or times.period.value() % done == 0
+    }
+
+    invariant every other: arithmetic.Whole {
+      if is_power(@destinations, other.value, target.destinations) { times.has(other.value) }
+    }
+
+    prove every other: arithmetic.Whole {
+      if is_power(@destinations, other.value, target.destinations) {
+        cycles[0].find(target.destinations[cycles[0][0]]) is some(turn)
+          and (other.value - turn) % length == 0
+      }
+    } by {
+      turn_gives_remainder(@destinations, cycles[0], other.value)
+    }
+
     turn = try cycles[0].find(target.destinations[cycles[0][0]])
     times = try times.with_remainder(turn, length)
+  }
+
+  prove every other: arithmetic.Whole {
+    if is_power(@destinations, other.value, target.destinations) {
+      is_power(@destinations, times.first.value(), target.destinations)
+    }
+  } by {
+    periods_change_nothing(@destinations, index, times, other.value)
   }
 
   if @big_power(times.first) == target { times.first } else { none }

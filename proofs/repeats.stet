@@ -132,3 +132,34 @@ proof fn returns_after_whole_laps(
   turned = place.offset + turn
   prove turned % cycle.size == if turned < cycle.size { turned } else { turned - cycle.size }
 }
+
+// Where some repeats take the start of a cycle tells their remainder.
+proof fn turn_gives_remainder(destinations: [Int], cycle: [Int], times: Int) {
+  require is_rearrangement(destinations), is_cycle(destinations, cycle)
+  claim cycle.find(after_repeats(destinations, cycle[0], times)) is some(turn)
+    and (times - turn) % cycle.size == 0
+
+  turn = if times % cycle.size < 0 { times % cycle.size + cycle.size } else { times % cycle.size }
+  turns_cycle(destinations, cycle, 0, turn, times)
+}
+
+proof fn periods_change_nothing(
+  destinations: [Int],
+  index: CycleIndex,
+  times: arithmetic.Progression,
+  other: Int,
+) {
+  require is_rearrangement(destinations), index.describes(destinations), times.has(other)
+  require every length, _ in index.by_length { length > 0 and times.period.value() % length == 0 }
+  claim every position in 0..destinations.size {
+    after_repeats(destinations, position, times.first.value())
+      == after_repeats(destinations, position, other)
+  } by {
+    length = index.places[position].length
+    prove index.by_length.has(length)
+    laps = (other - times.first.value()) / times.period.value() * (times.period.value() / length)
+    arithmetic.is_multiple(other - times.first.value(), laps, length)
+    returns_after_whole_laps(destinations, index, position, other - times.first.value())
+    repeats_add(destinations, position, other - times.first.value(), times.first.value())
+  }
+}
