@@ -7,6 +7,7 @@ part of permutations
 // Working out all that they can make is slow, and a route or a short way doesn't need it. So the
 // first question that does need it keeps the `group`, which is why some questions edit the set.
 pub type MoveSet { pub readonly size: Size, pub readonly moves: List<Permutation>, group: Group? }
+  claim have_size(@moves, @size)
 
 // A move number that isn't in the set.
 pub data BadMove { number: Int }
@@ -20,6 +21,12 @@ pub type ShortestWay = found(List<Int>) | too_far | out_of_reach
 
 // Every move keeps its number, even if it's the identity or repeats another.
 pub fn MoveSet.new(size: Size, take moves: List<Permutation>) -> MoveSet fails SizeMismatch {
+  claim succeeds == have_size(old moves, size)
+  claim if succeeds { result.size == size and result.moves == old moves }
+  claim if fails SizeMismatch { expected, found } {
+    expected == size and found != size and any move in old moves { move.size() == found }
+  }
+
   for move in moves {
     if move.size() != size { fail SizeMismatch { expected: size, found: move.size() } }
   }
@@ -29,8 +36,17 @@ pub fn MoveSet.new(size: Size, take moves: List<Permutation>) -> MoveSet fails S
 
 // Returns the permutation that these moves make, from first to last.
 pub fn MoveSet.play(self, way: [Int]) -> Permutation fails BadMove {
+  claim succeeds == is_way(@moves, way)
+  claim if succeeds {
+    result.size() == @size and makes(@moves, way, result.destinations)
+  }
+
+  claim if fails BadMove { number } { way.has(number) and not (0 <= number < @moves.size) }
+
   var made = identity(@size)
-  for number in way {
+  for at, number in way {
+    invariant made.size() == @size and makes(@moves, way[..at], made.destinations)
+
     move = @moves.get(number) else fail BadMove { number }
     made = made.followed_by(move)
   }
@@ -124,10 +140,44 @@ fn MoveSet.known_group(self) -> read Group { @group else panic("the group has be
 
 // The same as `then`, for permutations that are known to have the same size.
 fn Permutation.followed_by(self, next: Permutation) -> Permutation {
+  proved require next.size() == @size()
+  claim result.destinations == sent(@destinations, next.destinations)
+
   Permutation { destinations: next.destinations_of(@destinations) }
 }
 
 // Returns where the items at these positions go.
 fn Permutation.destinations_of(self, positions: [Int]) -> List<Int> {
+  proved require every position in positions { 0 <= position < @size() }
+  claim result == sent(positions, @destinations)
+
   positions.map(position => @destinations[position])
+}
+
+// Where the items at these positions go. If they're a permutation's destinations, then the result
+// is that permutation followed by the other.
+spec fn sent(positions: [Int], destinations: [Int]) -> [Int] {
+  positions.map(position => destinations.get(position) else position)
+}
+
+pub spec fn have_size(moves: [Permutation], size: Int) -> Bool {
+  every move in moves { move.destinations.size == size }
+}
+
+// Whether these are all numbers of moves.
+pub spec fn is_way(moves: [Permutation], way: [Int]) -> Bool {
+  every number in way { 0 <= number < moves.size }
+}
+
+// Where the item at a position ends up, once these moves have been made.
+pub spec fn after_moves(moves: [Permutation], way: [Int], position: Int) -> Int {
+  number = way.last() else return position
+  before = after_moves(moves, way[..way.size - 1], position)
+  move = moves.get(number) else return before
+  move.destinations.get(before) else before
+}
+
+// Whether this is a way that sends each item to its destination.
+pub spec fn makes(moves: [Permutation], way: [Int], destinations: [Int]) -> Bool {
+  is_way(moves, way) and every i, to in destinations { after_moves(moves, way, i) == to }
 }
