@@ -78,7 +78,7 @@ pub fn MoveSet.shortest_way(edit self, target: Permutation, limit: Int) -> Short
   // The group will hold a permutation for each position that some item can get to. So the search
   // goes ahead until it has as many, which finds a short way even if the group is far too large.
   head_start = if @group is none { @widest_orbit() } else { 0 }
-  var search = Search.new(identity(@size).destinations)
+  var search = Search.new(identity(@size).destinations, proof_only(@moves))
   loop {
     if search.way_by_halves(target) is some(way) {
       return if way.size <= limit { :found(way) } else { :too_far }
@@ -90,22 +90,57 @@ pub fn MoveSet.shortest_way(edit self, target: Permutation, limit: Int) -> Short
     }
 
     if is_at_limit { return :too_far }
-    search.deepen(@moves)
+    search.deepen(@moves, proof_only(range_list(0, @size)))
   }
 }
 
 // Returns the shortest way that brings the item at one position to another, whatever happens to the
 // rest, or none if no way would. Of equally short ones, it's the first in dictionary order.
 pub fn MoveSet.route(self, from: Int, to: Int) -> List<Int>? fails BadPosition {
+  claim succeeds == (0 <= from < @size and 0 <= to < @size)
+  claim if succeeds and result is some(way) { brings(@moves, way, from, to) }
+
+  // If any way would do, then the result is one that's no worse.
+  claim if succeeds {
+    every other: Way {
+      if brings(@moves, other.numbers, from, to) {
+        result is some(way) and not is_better(other.numbers, way)
+      }
+    }
+  }
+
+  claim if fails BadPosition(bad) {
+    bad is :out_of_range(position)
+      and (position == from or position == to)
+      and not (0 <= position < @size)
+  }
+
   if not (0 <= from < @size) { fail :out_of_range(from) }
   if not (0 <= to < @size) { fail :out_of_range(to) }
 
   goal: List<Int> = [to]
-  var search = Search.new([from])
+  var search = Search.new([from], proof_only(@moves))
   loop {
+    invariant search.is_right(@moves, [from])
+
+    prove every other: Way {
+      if brings(@moves, other.numbers, from, to)
+          and (other.numbers.size <= search.depth or search.is_finished()) {
+        search.steps.position(goal) is some(index)
+          and not is_better(other.numbers, search.way(index))
+      }
+    } by {
+      prove placed(@moves, other.numbers, [from]) == goal
+      if other.numbers.size <= search.depth {
+        _ = kept_for(search, @moves, [from], other.numbers)
+      } else {
+        finished_covers_all(search, @moves, [from], other.numbers)
+      }
+    }
+
     if search.steps.position(goal) is some(index) { return search.way_at(index) }
     if search.is_finished() { return none }
-    search.deepen(@moves)
+    search.deepen(@moves, proof_only([from]))
   }
 }
 
@@ -181,3 +216,17 @@ pub spec fn after_moves(moves: [Permutation], way: [Int], position: Int) -> Int 
 pub spec fn makes(moves: [Permutation], way: [Int], destinations: [Int]) -> Bool {
   is_way(moves, way) and every i, to in destinations { after_moves(moves, way, i) == to }
 }
+
+// Whether this is a way that brings the item at one position to another.
+pub spec fn brings(moves: [Permutation], way: [Int], from: Int, to: Int) -> Bool {
+  is_way(moves, way) and after_moves(moves, way, from) == to
+}
+
+// Whether a way is shorter than another, or as short and before it in dictionary order.
+pub spec fn is_better(way: [Int], other: [Int]) -> Bool {
+  way.size < other.size or (way.size == other.size and way < other)
+}
+
+// Any list of numbers. In a claim, `every way: List<Int>` would only cover those that fit in
+// memory.
+pub spec data Way { numbers: List<Int> }
