@@ -217,6 +217,13 @@ pub spec fn makes(moves: [Permutation], way: [Int], destinations: [Int]) -> Bool
   is_way(moves, way) and every i, to in destinations { after_moves(moves, way, i) == to }
 }
 
+// Whether any way at all sends each item to its destination.
+pub spec fn can_make(moves: [Permutation], destinations: [Int]) -> Bool {
+  opaque
+
+  any way: Way { makes(moves, way.numbers, destinations) }
+}
+
 // Whether this is a way that brings the item at one position to another.
 pub spec fn brings(moves: [Permutation], way: [Int], from: Int, to: Int) -> Bool {
   is_way(moves, way) and after_moves(moves, way, from) == to
