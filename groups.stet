@@ -16,9 +16,20 @@ type Level {
   stabilizer: Group,
 }
 
-fn Group.new(generators: [Permutation]) -> Group {
+fn Group.new(generators: [Permutation], size: ProofOnly<Size>) -> Group {
+  proved require have_size(generators, size)
+  claim result.describes(generators, size)
+
   var group = Group.trivial
-  for generator in generators { group.add(generator) }
+  for at, generator in generators {
+    invariant group.is_right(size) and can_make_all(generators, size, group.generators())
+    invariant can_make_all(group.generators(), size, generators[..at])
+
+    spec before = group.generators()
+    proof move_is_member(generators, size, at)
+    group.add(generator)
+    proof all_stay_members(group.generators(), size, before, generators[..at])
+  }
 
   group
 }
@@ -29,20 +40,37 @@ fn Group.count(self) -> big.Integer {
 }
 
 fn Group.has(self, candidate: Permutation) -> Bool {
+  proved require @is_right(candidate.size())
+  claim result == can_make(@generators(), candidate.destinations)
+
+  proof no_moves_make_identity(candidate.destinations)
   :chain(level) = self else return candidate.first_moved() is none
+  proof members_are_covered(level, candidate.size(), candidate.destinations)
   position = candidate.destinations[level.base]
-  if position == level.base { return level.stabilizer.has(candidate) }
+  if position == level.base {
+    prove sent(candidate.destinations, range_list(0, candidate.size())) == candidate.destinations
+    return level.stabilizer.has(candidate)
+  }
+
   back = level.returns.get(position) else return false
   level.stabilizer.has(candidate.followed_by(back))
 }
 
 // Adds all that can be made with one more generator.
 fn Group.add(edit self, generator: Permutation) {
+  proved require @is_right(generator.size())
+  claim @is_right(generator.size()) and can_make(@generators(), generator.destinations)
+  claim @generators() == (old self).generators()
+    or @generators() == (old self).generators() + [generator]
+
   if @has(generator) { return }
   if self is :trivial {
+    proof no_moves_make_identity(generator.destinations)
+    proof identity_is_member([], generator.size())
     base = generator.first_moved() else panic("the trivial group has the identity")
     var returns = Map<Int, Permutation>()
     returns[base] = identity(generator.size())
+    prove returns[base].destinations == range_list(0, generator.size())
     self = :chain(Level { generators: [], base, returns, stabilizer: :trivial })
   }
 
@@ -52,13 +80,38 @@ fn Group.add(edit self, generator: Permutation) {
 // Tries every generator from every position that the base can get to, apart from the pairs that an
 // earlier call tried.
 fn Level.add(edit self, generator: Permutation) {
+  spec size = generator.size()
+  proved require @is_sound(size) and @is_closed() and @stabilizer.is_right(size)
+  claim @is_sound(size) and @is_closed() and @stabilizer.is_right(size)
+  claim @generators == old @generators + [generator]
+    and can_make(@generators, generator.destinations)
+
   known = @returns.size
   @generators.push(generator)
+  proof stays_sound(old self, self, size, generator)
+  spec generators = @generators
   var at = 0
   while at < @returns.size {
+    invariant @is_sound(size) and @stabilizer.is_right(size) and @generators == generators
+    invariant known <= @returns.size and @has_tried(known, at, 0)
+
+    spec back = @returns.value_at(at)
     there = @returns.value_at(at).inverse()
+    proof inverse_is_member(generators, size, back)
+    proof undoing_undoes(back)
+    prove there.destinations == undoing(back.destinations)
     first = if at < known { @generators.size - 1 } else { 0 }
-    for number in first..@generators.size { @include(there.followed_by(@generators[number])) }
+    for number in first..@generators.size {
+      invariant @is_sound(size) and @stabilizer.is_right(size) and @generators == generators
+      invariant known <= @returns.size and at < @returns.size and @returns.value_at(at) == back
+      invariant @has_tried(known, at, number)
+
+      proof move_is_member(generators, size, number)
+      proof product_is_member(generators, size, there.destinations, generators[number].destinations)
+      spec before = self
+      @include(there.followed_by(@generators[number]))
+      proof tried_one_more(before, self, size, known, at, number)
+    }
 
     at += 1
   }
@@ -67,16 +120,33 @@ fn Level.add(edit self, generator: Permutation) {
 // A member either takes the base somewhere new, or gives the stabilizer a generator. By Schreier's
 // lemma, those that `add` tries are enough to make the whole stabilizer.
 fn Level.include(edit self, member: Permutation) {
+  spec size = member.size()
+  proved require @is_sound(size) and @stabilizer.is_right(size)
+  proved require is_member(@generators, size, member.destinations)
+  claim @is_sound(size) and @stabilizer.is_right(size) and @has_grown_from(old self)
+  claim @covers(member.destinations)
+
   position = member.destinations[@base]
   if @returns.get(position) is some(back) {
+    proof product_is_member(@generators, size, member.destinations, back.destinations)
     @stabilizer.add(member.followed_by(back))
   } else {
+    proof inverse_is_member(@generators, size, member)
+    proof undoing_undoes(member)
+    proof identity_is_member(@stabilizer.generators(), size)
     @returns[position] = member.inverse()
+    prove @returns[position].destinations == undoing(member.destinations)
+    prove sent(member.destinations, undoing(member.destinations)) == range_list(0, size)
   }
 }
 
 // Returns the lowest position whose item moves, or none for the identity.
 fn Permutation.first_moved(self) -> Int? {
+  claim (result is none) == every position, to in @destinations { to == position }
+  claim if result is some(position) {
+    0 <= position < @size() and @destinations[position] != position
+  }
+
   for position, to in @destinations {
     if to != position { return position }
   }

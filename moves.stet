@@ -8,6 +8,10 @@ part of permutations
 // first question that does need it keeps the `group`, which is why some questions edit the set.
 pub type MoveSet { pub readonly size: Size, pub readonly moves: List<Permutation>, group: Group? }
   claim have_size(@moves, @size)
+  claim if @group is some(known) { known.describes(@moves, @size) }
+
+  // Asking a question never changes the moves.
+  claim every method { @size == old @size and @moves == old @moves }
 
 // A move number that isn't in the set.
 pub data BadMove { number: Int }
@@ -62,8 +66,13 @@ pub fn MoveSet.count(edit self) -> big.Integer {
 
 // Says whether any number of moves would make the target.
 pub fn MoveSet.can_reach(edit self, target: Permutation) -> Bool fails SizeMismatch {
+  claim succeeds == (target.size() == @size)
+  claim if succeeds { result == can_make(@moves, target.destinations) }
+  claim if fails SizeMismatch { expected, found } { expected == @size and found == target.size() }
+
   @check_size(target)
   @work_out_group()
+  proof group_makes_the_same(@known_group(), @moves, @size, target.destinations)
   @known_group().has(target)
 }
 
@@ -168,7 +177,9 @@ fn MoveSet.widest_orbit(self) -> Size {
 }
 
 fn MoveSet.work_out_group(edit self) {
-  if @group is none { @group = Group.new(@moves) }
+  claim @group is not none
+
+  if @group is none { @group = Group.new(@moves, proof_only(@size)) }
 }
 
 fn MoveSet.known_group(self) -> read Group { @group else panic("the group has been worked out") }
