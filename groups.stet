@@ -35,6 +35,8 @@ fn Group.new(generators: [Permutation], size: ProofOnly<Size>) -> Group {
 }
 
 fn Group.count(self) -> big.Integer {
+  claim result.value() == @member_count()
+
   :chain(level) = self else return big.Integer.from_int(1)
   level.stabilizer.count().mul_int(level.returns.size)
 }

@@ -60,7 +60,10 @@ pub fn MoveSet.play(self, way: [Int]) -> Permutation fails BadMove {
 
 // Returns how many different permutations can be made, including the identity.
 pub fn MoveSet.count(edit self) -> big.Integer {
+  claim has_count(@moves, @size, result.value())
+
   @work_out_group()
+  proof group_counts_members(@known_group(), @moves, @size)
   @known_group().count()
 }
 
@@ -235,6 +238,29 @@ pub spec fn can_make(moves: [Permutation], destinations: [Int]) -> Bool {
   any way: Way { makes(moves, way.numbers, destinations) }
 }
 
+// Whether these are the destinations of a permutation of this size, and the moves can make it.
+pub spec fn is_member(moves: [Permutation], size: Int, destinations: [Int]) -> Bool {
+  destinations.size == size
+    and (every to in destinations { 0 <= to < size })
+    and can_make(moves, destinations)
+}
+
+// Whether the moves make exactly this many different permutations.
+pub spec fn has_count(moves: [Permutation], size: Int, count: Int) -> Bool {
+  any listing: Listing {
+    listing.members.size == count and are_all_members(moves, size, listing.members)
+  }
+}
+
+// Whether this has each permutation that the moves can make, once, and nothing else.
+pub spec fn are_all_members(moves: [Permutation], size: Int, members: [List<Int>]) -> Bool {
+  members.all_distinct(member => member)
+    and (every member in members { is_member(moves, size, member) })
+    and every other: Placing {
+      if is_member(moves, size, other.positions) { members.has(other.positions) }
+    }
+}
+
 // Whether this is a way that brings the item at one position to another.
 pub spec fn brings(moves: [Permutation], way: [Int], from: Int, to: Int) -> Bool {
   is_way(moves, way) and after_moves(moves, way, from) == to
@@ -245,6 +271,8 @@ pub spec fn is_better(way: [Int], other: [Int]) -> Bool {
   way.size < other.size or (way.size == other.size and way < other)
 }
 
-// Any list of numbers. In a claim, `every way: List<Int>` would only cover those that fit in
+// Lists of any length. In a claim, `every way: List<Int>` would only cover those that fit in
 // memory.
 pub spec data Way { numbers: List<Int> }
+pub spec data Placing { positions: List<Int> }
+pub spec data Listing { members: List<List<Int>> }

@@ -14,13 +14,6 @@ spec fn undoing(destinations: [Int]) -> [Int] {
   range_list(0, destinations.size).map(position => destinations.find(position) else position)
 }
 
-// Whether these are the destinations of a permutation of this size, and the moves can make it.
-spec fn is_member(moves: [Permutation], size: Int, destinations: [Int]) -> Bool {
-  destinations.size == size
-    and (every to in destinations { 0 <= to < size })
-    and can_make(moves, destinations)
-}
-
 proof fn undoing_undoes(move: Permutation) {
   claim undoing(move.destinations).size == move.size()
   claim every i, to in move.destinations { undoing(move.destinations)[to] == i }
