@@ -84,6 +84,17 @@ pub fn MoveSet.can_reach(edit self, target: Permutation) -> Bool fails SizeMisma
 pub fn MoveSet.shortest_way(edit self, target: Permutation, limit: Int) -> ShortestWay
     fails SizeMismatch {
   require limit >= 0
+  claim succeeds == (target.size() == @size)
+  claim if succeeds {
+    match result {
+      :found(way) => way.size <= limit and is_best_way(@moves, way, target.destinations)
+      :too_far => can_make(@moves, target.destinations)
+        and needs_at_least(@moves, target.destinations, limit + 1)
+      :out_of_reach => not can_make(@moves, target.destinations)
+    }
+  }
+
+  claim if fails SizeMismatch { expected, found } { expected == @size and found == target.size() }
 
   @check_size(target)
 
@@ -91,8 +102,14 @@ pub fn MoveSet.shortest_way(edit self, target: Permutation, limit: Int) -> Short
   // goes ahead until it has as many, which finds a short way even if the group is far too large.
   head_start = if @group is none { @widest_orbit() } else { 0 }
   var search = Search.new(identity(@size).destinations, proof_only(@moves))
+  prove identity(@size).destinations == range_list(0, @size)
   loop {
-    if search.way_by_halves(target) is some(way) {
+    invariant @size == old @size and @moves == old @moves
+    invariant search.is_right(@moves, range_list(0, @size))
+    invariant needs_at_least(@moves, target.destinations, search.depth)
+
+    if search.way_by_halves(target, proof_only(@moves)) is some(way) {
+      prove makes(@moves, Way { numbers: way }.numbers, target.destinations)
       return if way.size <= limit { :found(way) } else { :too_far }
     }
 
@@ -102,6 +119,7 @@ pub fn MoveSet.shortest_way(edit self, target: Permutation, limit: Int) -> Short
     }
 
     if is_at_limit { return :too_far }
+    proof finished_leaves_out(search, @moves, target)
     search.deepen(@moves, proof_only(range_list(0, @size)))
   }
 }
@@ -229,6 +247,20 @@ pub spec fn after_moves(moves: [Permutation], way: [Int], position: Int) -> Int 
 // Whether this is a way that sends each item to its destination.
 pub spec fn makes(moves: [Permutation], way: [Int], destinations: [Int]) -> Bool {
   is_way(moves, way) and every i, to in destinations { after_moves(moves, way, i) == to }
+}
+
+// Whether this way makes the destinations, and no better one does.
+pub spec fn is_best_way(moves: [Permutation], way: [Int], destinations: [Int]) -> Bool {
+  makes(moves, way, destinations) and every other: Way {
+    if makes(moves, other.numbers, destinations) { not is_better(other.numbers, way) }
+  }
+}
+
+// Whether no way of fewer than `length` moves makes the destinations.
+pub spec fn needs_at_least(moves: [Permutation], destinations: [Int], length: Int) -> Bool {
+  every way: Way {
+    if makes(moves, way.numbers, destinations) { way.numbers.size >= length }
+  }
 }
 
 // Whether any way at all sends each item to its destination.

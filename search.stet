@@ -83,13 +83,52 @@ fn Search.way_at(self, index: Int) -> List<Int> {
 
 // Returns the first way to the target that's one of the newest ways followed by any known one. So
 // a search that began with the identity finds ways of up to twice its depth.
-fn Search.way_by_halves(self, target: Permutation) -> List<Int>? {
+fn Search.way_by_halves(
+  self,
+  target: Permutation,
+  moves: ProofOnly<List<Permutation>>,
+) -> List<Int>? {
+  spec size = target.size()
+  proved require have_size(moves, size) and @is_right(moves, range_list(0, size))
+  proved require needs_at_least(moves, target.destinations, @depth)
+  claim if result is some(way) {
+    is_best_way(moves, way, target.destinations)
+  } else {
+    needs_at_least(moves, target.destinations, 2 * @depth + 1)
+  }
+
   var best: List<Int>? = none
   for first in @newest..@steps.size {
+    invariant @beats_halves_before(first, best, target.destinations)
+    invariant if best is some(known) {
+      makes(moves, known, target.destinations)
+        and @depth <= known.size <= 2 * @depth
+        and every later in first..@steps.size { is_better(known[..@depth], @way(later)) }
+    }
+
+    proof way_rearranges(moves, size, @way(first))
+    prove every at in 0..@steps.size {
+      @are_halves(first, at, target.destinations)
+        == (@steps.key_at(at) == left_over(@steps.key_at(first), target.destinations))
+    } by {
+      left_over_is_all(@steps.key_at(first), @steps.key_at(at), target.destinations)
+    }
+
     second = @steps.position(left_to_make(@steps.key_at(first), target)) else continue
     way = @way_at(first) + @way_at(second)
+    proof halves_make(moves, size, @way(first), @way(second), target.destinations)
+    prove way[..@depth] == @way(first)
+    prove if best is some(known) and known.size <= way.size { is_better(known, way) }
     if best is some(known) and known.size <= way.size { continue }
     best = way
+  }
+
+  prove every other: Way {
+    if makes(moves, other.numbers, target.destinations) and other.numbers.size <= 2 * @depth {
+      best is some(way) and not is_better(other.numbers, way)
+    }
+  } by {
+    halves_are_found(self, moves, target, best, other.numbers)
   }
 
   best
@@ -97,8 +136,13 @@ fn Search.way_by_halves(self, target: Permutation) -> List<Int>? {
 
 // Returns the destinations that would take the items from this placing on to the target's.
 fn left_to_make(placing: [Int], target: Permutation) -> List<Int> {
+  proved require is_rearrangement(placing) and placing.size == target.size()
+  claim result == left_over(placing, target.destinations)
+
   var destinations = List.filled(target.size(), 0)
   for item, position in placing { destinations[position] = target.destinations[item] }
 
+  prove sent(placing, destinations) == target.destinations
+  proof left_over_is_all(placing, destinations, target.destinations)
   destinations
 }
