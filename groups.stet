@@ -61,6 +61,8 @@ fn Group.has(self, candidate: Permutation) -> Bool {
 // Adds all that can be made with one more generator.
 fn Group.add(edit self, generator: Permutation) {
   proved require @is_right(generator.size())
+  decreases (moved_count(@generators() + [generator], generator.size(), none), 0)
+  claim terminates
   claim @is_right(generator.size()) and can_make(@generators(), generator.destinations)
   claim @generators() == (old self).generators()
     or @generators() == (old self).generators() + [generator]
@@ -76,7 +78,13 @@ fn Group.add(edit self, generator: Permutation) {
     self = :chain(Level { generators: [], base, returns, stabilizer: :trivial })
   }
 
-  if edit self is :chain(level) { level.add(generator) }
+  if edit self is :chain(level) {
+    proof base_is_counted(level.generators + [generator], generator.size(), level.base)
+
+    // allow(deep-input): Each level holds permutations with at least as many items as there are
+    // levels, so memory runs out long before the stack does.
+    level.add(generator)
+  }
 }
 
 // Tries every generator from every position that the base can get to, apart from the pairs that an
@@ -84,7 +92,8 @@ fn Group.add(edit self, generator: Permutation) {
 fn Level.add(edit self, generator: Permutation) {
   spec size = generator.size()
   proved require @is_sound(size) and @is_closed() and @stabilizer.is_right(size)
-  claim @is_sound(size) and @is_closed() and @stabilizer.is_right(size)
+  decreases (moved_count(@generators + [generator], size, @base), 2)
+  claim @is_sound(size) and @is_closed() and @stabilizer.is_right(size) and @base == old @base
   claim @generators == old @generators + [generator]
     and can_make(@generators, generator.destinations)
 
@@ -95,8 +104,10 @@ fn Level.add(edit self, generator: Permutation) {
   var at = 0
   while at < @returns.size {
     invariant @is_sound(size) and @stabilizer.is_right(size) and @generators == generators
-    invariant known <= @returns.size and @has_tried(known, at, 0)
+    invariant known <= @returns.size and @has_tried(known, at, 0) and @base == old @base
+    decreases size - at
 
+    proof pigeonhole_in_range(@returns.keys(), position => position, 0, size)
     spec back = @returns.value_at(at)
     there = @returns.value_at(at).inverse()
     proof inverse_is_member(generators, size, back)
@@ -106,7 +117,7 @@ fn Level.add(edit self, generator: Permutation) {
     for number in first..@generators.size {
       invariant @is_sound(size) and @stabilizer.is_right(size) and @generators == generators
       invariant known <= @returns.size and at < @returns.size and @returns.value_at(at) == back
-      invariant @has_tried(known, at, number)
+      invariant @has_tried(known, at, number) and @base == old @base
 
       proof move_is_member(generators, size, number)
       proof product_is_member(generators, size, there.destinations, generators[number].destinations)
@@ -125,13 +136,16 @@ fn Level.include(edit self, member: Permutation) {
   spec size = member.size()
   proved require @is_sound(size) and @stabilizer.is_right(size)
   proved require is_member(@generators, size, member.destinations)
+  decreases (moved_count(@generators, size, @base), 1)
   claim @is_sound(size) and @stabilizer.is_right(size) and @has_grown_from(old self)
   claim @covers(member.destinations)
 
   position = member.destinations[@base]
   if @returns.get(position) is some(back) {
     proof product_is_member(@generators, size, member.destinations, back.destinations)
-    @stabilizer.add(member.followed_by(back))
+    inner = member.followed_by(back)
+    proof stabilizer_moves_less(@generators, size, @stabilizer.generators() + [inner], @base, size)
+    @stabilizer.add(inner)
   } else {
     proof inverse_is_member(@generators, size, member)
     proof undoing_undoes(member)

@@ -107,6 +107,8 @@ pub fn MoveSet.shortest_way(edit self, target: Permutation, limit: Int) -> Short
     invariant @size == old @size and @moves == old @moves
     invariant search.is_right(@moves, range_list(0, @size))
     invariant needs_at_least(@moves, target.destinations, search.depth)
+    invariant search.depth <= limit
+    decreases limit - search.depth
 
     if search.way_by_halves(target, proof_only(@moves)) is some(way) {
       prove makes(@moves, Way { numbers: way }.numbers, target.destinations)
@@ -151,7 +153,8 @@ pub fn MoveSet.route(self, from: Int, to: Int) -> List<Int>? fails BadPosition {
   goal: List<Int> = [to]
   var search = Search.new([from], proof_only(@moves))
   loop {
-    invariant search.is_right(@moves, [from])
+    invariant search.is_right(@moves, [from]) and search.steps.size <= @size
+    decreases @size - search.newest
 
     prove every other: Way {
       if brings(@moves, other.numbers, from, to)
@@ -171,6 +174,7 @@ pub fn MoveSet.route(self, from: Int, to: Int) -> List<Int>? fails BadPosition {
     if search.steps.position(goal) is some(index) { return search.way_at(index) }
     if search.is_finished() { return none }
     search.deepen(@moves, proof_only([from]))
+    proof one_item_has_few_placings(search, @moves, @size, from)
   }
 }
 
@@ -182,9 +186,15 @@ fn MoveSet.check_size(self, target: Permutation) fails SizeMismatch {
 fn MoveSet.widest_orbit(self) -> Size {
   var is_seen = List.filled(@size, false), waiting = List<Int>(), widest: Size = 0
   for start in 0..@size {
+    invariant waiting.is_empty() and is_seen.size == @size
+
     var count: Size = 0
     waiting.push(start)
     while waiting.pop() is some(position) {
+      invariant is_seen.size == @size and every other in waiting { 0 <= other < @size }
+      invariant count <= is_seen.count(seen => seen)
+      decreases (is_seen.count(seen => not seen), waiting.size)
+
       if is_seen[position] { continue }
       is_seen[position] = true
       count += 1

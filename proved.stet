@@ -1,7 +1,7 @@
 // Laws about several calls, stated as a user of the package would see them. This file is only here
 // for its proofs, and can't be imported.
 import big
-import ./permutations { NoRoot, Permutation }
+import ./permutations { MoveSet, NoRoot, Permutation }
 
 // Applying a permutation and then its inverse restores any list.
 pub proof fn inverse_restores(shuffle: Permutation, items: List<Text>) {
@@ -175,4 +175,29 @@ pub fn combining_finishes(shuffle: Permutation, other: Permutation, items: List<
   _ = shuffle.then(other) catch _ {}
   _ = shuffle.relabeled(other) catch _ {}
   _ = shuffle.relabeling_to(other)
+}
+
+// Any question about repeats or moves gets an answer or a refusal.
+pub fn questions_finish(
+  shuffle: Permutation,
+  target: Permutation,
+  size: Size,
+  moves: List<Permutation>,
+  way: List<Int>,
+  from: Int,
+  to: Int,
+  edit set: MoveSet,
+  limit: Int,
+) {
+  require limit >= 0
+  claim never panics except ["deep recursion"]
+  claim terminates
+
+  _ = shuffle.repeats_to(target) catch _ {}
+  _ = MoveSet(size, moves) catch _ {}
+  _ = set.play(way) catch _ {}
+  _ = set.route(from, to) catch _ {}
+  _ = set.can_reach(target) catch _ {}
+  _ = set.count()
+  _ = set.shortest_way(target, limit) catch _ {}
 }

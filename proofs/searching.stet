@@ -212,3 +212,15 @@ proof fn finished_covers_all(search: Search, moves: [Permutation], start: [Int],
     _ = kept_for(search, moves, start, way)
   }
 }
+
+proof fn one_item_has_few_placings(search: Search, moves: [Permutation], size: Int, from: Int) {
+  require search.is_sound(moves, [from]), have_size(moves, size), 0 <= from < size
+  claim search.steps.size <= size
+
+  ends = search.steps.entry_list().map(entry => after_moves(moves, entry.value.way, from))
+  prove every at, end in ends { search.steps.key_at(at) == [end] and 0 <= end < size } by {
+    stays_in_range(moves, size, search.way(at), from)
+  }
+
+  pigeonhole_in_range(ends, end => end, 0, size)
+}

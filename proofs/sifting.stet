@@ -12,7 +12,10 @@ spec fn Group.generators(self) -> [Permutation] {
 
 spec fn Group.is_right(self, size: Int) -> Bool {
   :chain(level) = self else return true
-  level.is_sound(size) and level.is_closed() and level.stabilizer.is_right(size)
+  level.is_sound(size)
+    and level.is_closed()
+    and is_moved(level.generators, level.base)
+    and level.stabilizer.is_right(size)
 }
 
 // Whether it's right, and its generators make just what these moves do.
@@ -233,5 +236,53 @@ proof fn group_makes_the_same(group: Group, moves: [Permutation], size: Int, mem
   if is_member(moves, size, member) { member_carries_over(group.generators(), size, moves, member) }
   if is_member(group.generators(), size, member) {
     member_carries_over(moves, size, group.generators(), member)
+  }
+}
+
+spec fn is_moved(moves: [Permutation], position: Int) -> Bool {
+  any move in moves {
+    move.destinations.get(position) is some(to) and to != position
+  }
+}
+
+// How many positions below `end` are moved, apart from one. Each level's generators move fewer than
+// those of the level above, which is why building a chain comes to an end.
+spec fn moved_count(moves: [Permutation], end: Int, apart_from: Int?) -> Int {
+  decreases end
+  claim result >= 0
+
+  if end <= 0 { return 0 }
+  is_counted = is_moved(moves, end - 1) and not (apart_from is some(base) and base == end - 1)
+  moved_count(moves, end - 1, apart_from) + if is_counted { 1 } else { 0 }
+}
+
+proof fn base_is_counted(moves: [Permutation], end: Int, base: Int) {
+  require is_moved(moves, base), base >= 0
+  decreases end
+  claim moved_count(moves, end, none)
+    == moved_count(moves, end, base) + if base < end { 1 } else { 0 }
+
+  if end > 0 { base_is_counted(moves, end - 1, base) }
+}
+
+proof fn stabilizer_moves_less(
+  moves: [Permutation],
+  size: Int,
+  inner: [Permutation],
+  base: Int,
+  end: Int,
+) {
+  require have_size(moves, size), can_make_all(moves, size, inner), end <= size
+  require every member in inner { member.destinations.get(base) == base }
+  decreases end
+  claim moved_count(inner, end, none) <= moved_count(moves, end, base)
+
+  if end > 0 {
+    stabilizer_moves_less(moves, size, inner, base, end - 1)
+    if not is_moved(moves, end - 1) {
+      prove every member in inner { member.destinations[end - 1] == end - 1 } by {
+        member_leaves_alone(moves, size, member.destinations, end - 1)
+      }
+    }
   }
 }
