@@ -1,7 +1,7 @@
 // Laws about several calls, stated as a user of the package would see them. This file is only here
 // for its proofs, and can't be imported.
 import big
-import ./permutations { MoveSet, NoRoot, Permutation }
+import ./permutations { MoveSet, NoRoot, Permutation, ShortestWay, Way }
 
 // Applying a permutation and then its inverse restores any list.
 pub proof fn inverse_restores(shuffle: Permutation, items: List<Text>) {
@@ -101,6 +101,46 @@ pub proof fn multiple_is_enough(shuffle: Permutation, other: Permutation, times:
       and other.cycle_lengths().count_of(first.length) % multiple == 0
       and other.big_root(times) fails NoRoot(second) {
     second.length != first.length
+  }
+}
+
+// Whatever was made by repeating a shuffle is made again by the repeats that are found, which are
+// no more.
+pub proof fn repeats_are_found(shuffle: Permutation, times: big.Integer) {
+  require times.value() >= 0
+  claim shuffle.repeats_to(shuffle.big_power(times)) is some(fewest)
+    and fewest.value() <= times.value()
+    and shuffle.big_power(fewest) == shuffle.big_power(times)
+}
+
+// Whatever was played is found again within as many moves, and playing what's found makes it.
+pub fn played_way_is_found(edit set: MoveSet, way: List<Int>) -> ShortestWay {
+  claim succeeds == permutations.is_way(set.moves, way)
+  claim if succeeds {
+    result is :found(best) and best.size <= way.size and set.play(best) == set.play(way)
+  }
+
+  target = set.play(way)
+  prove permutations.makes(set.moves, Way { numbers: way }.numbers, target.destinations)
+  set.shortest_way(target, way.size)
+}
+
+// Wherever some moves took an item, a route that's no longer takes it there too.
+pub proof fn route_is_found(set: MoveSet, way: List<Int>, from: Int) {
+  require 0 <= from < set.size
+  claim if set.play(way) returns played {
+    set.route(from, played.destinations[from]) is some(route)
+      and route.size <= way.size
+      and set.play(route).destinations[from] == played.destinations[from]
+  }
+
+  if set.play(way) returns played {
+    prove permutations.brings(
+      set.moves,
+      Way { numbers: way }.numbers,
+      from,
+      played.destinations[from],
+    )
   }
 }
 
