@@ -144,16 +144,7 @@ pub fn Progression.with_remainder(self, wanted: Int, modulus: Int) -> Progressio
     period: @period.mul_int(choices),
   }
 
-  prove every number: Whole {
-    if @has(number.value) and (number.value - wanted) % modulus == 0 { narrowed.has(number.value) }
-  } by {
-    laps = (number.value - first) / period
-    prove (laps - periods) % choices == 0
-    is_multiple(number.value - narrowed.first.value(), (laps - periods) / choices, period * choices)
-  }
-
   proof mul_monotonic(periods, choices - 1, period)
-  proof is_multiple(period * choices, period / shared.divisor, modulus)
   narrowed
 }
 
@@ -170,11 +161,6 @@ proof fn periods_close_gap(periods: Int, period: Int, gap: Int, modulus: Int, sh
   spare = (shared.multiplier * period - shared.divisor) / modulus
   is_multiple(gap, periods * (period / shared.divisor) - laps * choices, shared.divisor)
   prove shared.multiplier * (period / shared.divisor) - 1 == spare * choices
-  is_multiple(
-    periods - gap / shared.divisor * shared.multiplier,
-    laps * shared.multiplier - periods * spare,
-    choices,
-  )
 }
 
 pub proof fn is_multiple(number: Int, quotient: Int, divisor: Int) {

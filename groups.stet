@@ -22,6 +22,7 @@ fn Group.new(generators: [Permutation], size: ProofOnly<Size>) -> Group {
 
   var group = Group.trivial
   for at, generator in generators {
+    // The group has nothing that the generators can't make, and has each of them so far.
     invariant group.is_right(size) and can_make_all(generators, size, group.generators())
     invariant can_make_all(group.generators(), size, generators[..at])
 
@@ -45,15 +46,10 @@ fn Group.has(self, candidate: Permutation) -> Bool {
   proved require @is_right(candidate.size())
   claim result == can_make(@generators(), candidate.destinations)
 
-  proof no_moves_make_identity(candidate.destinations)
   :chain(level) = self else return candidate.first_moved() is none
   proof members_are_covered(level, candidate.size(), candidate.destinations)
   position = candidate.destinations[level.base]
-  if position == level.base {
-    prove sent(candidate.destinations, range_list(0, candidate.size())) == candidate.destinations
-    return level.stabilizer.has(candidate)
-  }
-
+  if position == level.base { return level.stabilizer.has(candidate) }
   back = level.returns.get(position) else return false
   level.stabilizer.has(candidate.followed_by(back))
 }
@@ -69,18 +65,13 @@ fn Group.add(edit self, generator: Permutation) {
 
   if @has(generator) { return }
   if self is :trivial {
-    proof no_moves_make_identity(generator.destinations)
-    proof identity_is_member([], generator.size())
     base = generator.first_moved() else panic("the trivial group has the identity")
     var returns = Map<Int, Permutation>()
     returns[base] = identity(generator.size())
-    prove returns[base].destinations == range_list(0, generator.size())
     self = :chain(Level { generators: [], base, returns, stabilizer: :trivial })
   }
 
   if edit self is :chain(level) {
-    proof base_is_counted(level.generators + [generator], generator.size(), level.base)
-
     // allow(deep-input): Each level holds permutations with at least as many items as there are
     // levels, so memory runs out long before the stack does.
     level.add(generator)
@@ -152,7 +143,6 @@ fn Level.include(edit self, member: Permutation) {
     proof identity_is_member(@stabilizer.generators(), size)
     @returns[position] = member.inverse()
     prove @returns[position].destinations == undoing(member.destinations)
-    prove sent(member.destinations, undoing(member.destinations)) == range_list(0, size)
   }
 }
 

@@ -102,16 +102,13 @@ pub fn MoveSet.shortest_way(edit self, target: Permutation, limit: Int) -> Short
   // goes ahead until it has as many, which finds a short way even if the group is far too large.
   head_start = if @group is none { @widest_orbit() } else { 0 }
   var search = Search.new(identity(@size).destinations, proof_only(@moves))
-  prove identity(@size).destinations == range_list(0, @size)
   loop {
-    invariant @size == old @size and @moves == old @moves
+    // The search has every way up to its depth, and no shorter one makes the target.
     invariant search.is_right(@moves, range_list(0, @size))
     invariant needs_at_least(@moves, target.destinations, search.depth)
-    invariant search.depth <= limit
     decreases limit - search.depth
 
     if search.way_by_halves(target, proof_only(@moves)) is some(way) {
-      prove makes(@moves, Way { numbers: way }.numbers, target.destinations)
       return if way.size <= limit { :found(way) } else { :too_far }
     }
 
@@ -153,6 +150,7 @@ pub fn MoveSet.route(self, from: Int, to: Int) -> List<Int>? fails BadPosition {
   goal: List<Int> = [to]
   var search = Search.new([from], proof_only(@moves))
   loop {
+    // The search has every way up to its depth, and at most one placing for each position.
     invariant search.is_right(@moves, [from]) and search.steps.size <= @size
     decreases @size - search.newest
 

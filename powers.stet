@@ -106,6 +106,7 @@ pub fn Permutation.repeats_to(self, target: Permutation) -> big.Integer? fails S
   }
 
   for length, cycles in index.by_length {
+    // Any number of repeats that would do is among `times`, whose first is the least from 0 up.
     invariant times.is_reduced()
     invariant every done, _ in index.by_length {
       _rest.has(done) or times.period.value() % done == 0

@@ -1,7 +1,7 @@
 // Laws about several calls, stated as a user of the package would see them. This file is only here
 // for its proofs, and can't be imported.
 import big
-import ./permutations { MoveSet, NoRoot, Permutation, ShortestWay, Way }
+import ./permutations { MoveSet, NoRoot, Permutation, ShortestWay }
 
 // Applying a permutation and then its inverse restores any list.
 pub proof fn inverse_restores(shuffle: Permutation, items: List<Text>) {
@@ -121,7 +121,6 @@ pub fn played_way_is_found(edit set: MoveSet, way: List<Int>) -> ShortestWay {
   }
 
   target = set.play(way)
-  prove permutations.makes(set.moves, Way { numbers: way }.numbers, target.destinations)
   set.shortest_way(target, way.size)
 }
 
@@ -132,15 +131,6 @@ pub proof fn route_is_found(set: MoveSet, way: List<Int>, from: Int) {
     set.route(from, played.destinations[from]) is some(route)
       and route.size <= way.size
       and set.play(route).destinations[from] == played.destinations[from]
-  }
-
-  if set.play(way) returns played {
-    prove permutations.brings(
-      set.moves,
-      Way { numbers: way }.numbers,
-      from,
-      played.destinations[from],
-    )
   }
 }
 

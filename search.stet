@@ -16,9 +16,6 @@ fn Search.new(take start: List<Int>, moves: ProofOnly<List<Permutation>>) -> Sea
 
   // The start's step is never followed.
   steps.put(start, Step { previous: 0, move: 0, way: proof_only([]) })
-  prove every way: Way {
-    if way.numbers.size == 0 { placed(moves, way.numbers, old start) == old start }
-  }
 
   Search { steps, newest: 0, depth: 0 }
 }

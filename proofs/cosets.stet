@@ -66,7 +66,6 @@ proof fn coset_is_listed(level: Level, size: Int, inner: [List<Int>], at: Int) {
     returned = Placing { positions: sent(other.positions, back.destinations) }
     prove is_member(level.stabilizer.generators(), size, returned.positions)
     prove inner.has(returned.positions)
-    prove sent(returned.positions, undoing(back.destinations)) == other.positions
   }
 }
 
@@ -111,15 +110,10 @@ proof fn members_are_listed(group: Group, size: Int) {
       }
     } by {
       members_are_covered(level, size, other.positions)
-      prove level.returns.position(other.positions[level.base]) is some(at)
-        and level.returns.key_at(at) == other.positions[level.base]
     }
   } else {
-    identity_is_member([], size)
     prove every other: Placing {
       if is_member([], size, other.positions) { other.positions == range_list(0, size) }
-    } by {
-      no_moves_make_identity(other.positions)
     }
   }
 }
@@ -129,16 +123,4 @@ proof fn group_counts_members(group: Group, moves: [Permutation], size: Int) {
   claim has_count(moves, size, group.member_count())
 
   members_are_listed(group, size)
-  listing = Listing { members: group.members(size) }
-  prove every member in listing.members { is_member(moves, size, member) } by {
-    group_makes_the_same(group, moves, size, member)
-  }
-
-  prove every other: Placing {
-    if is_member(moves, size, other.positions) { listing.members.has(other.positions) }
-  } by {
-    group_makes_the_same(group, moves, size, other.positions)
-  }
-
-  prove are_all_members(moves, size, listing.members)
 }

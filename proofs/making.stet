@@ -29,30 +29,17 @@ proof fn ways_join(moves: [Permutation], first: [Int], second: [Int], position: 
   claim after_moves(moves, first + second, position)
     == after_moves(moves, second, after_moves(moves, first, position))
 
-  if second.size > 0 {
-    ways_join(moves, first, second[..second.size - 1], position)
-    prove (first + second)[..first.size + second.size - 1] == first + second[..second.size - 1]
-  } else {
-    prove first + second == first
-  }
+  if second.size > 0 { ways_join(moves, first, second[..second.size - 1], position) }
 }
 
 proof fn way_makes_member(moves: [Permutation], size: Int, way: [Int]) {
   require have_size(moves, size), size >= 0, is_way(moves, way)
   claim is_member(moves, size, made_by(moves, way, size))
-
-  prove makes(moves, Way { numbers: way }.numbers, made_by(moves, way, size))
-  prove every position in 0..size { 0 <= after_moves(moves, way, position) < size } by {
-    stays_in_range(moves, size, way, position)
-  }
 }
 
 proof fn identity_is_member(moves: [Permutation], size: Int) {
   require have_size(moves, size), size >= 0
   claim is_member(moves, size, range_list(0, size))
-
-  way_makes_member(moves, size, [])
-  prove made_by(moves, [], size) == range_list(0, size)
 }
 
 proof fn move_is_member(moves: [Permutation], size: Int, number: Int) {
@@ -60,7 +47,6 @@ proof fn move_is_member(moves: [Permutation], size: Int, number: Int) {
   claim is_member(moves, size, moves[number].destinations)
 
   way_makes_member(moves, size, [number])
-  prove made_by(moves, [number], size) == moves[number].destinations
 }
 
 proof fn product_is_member(moves: [Permutation], size: Int, first: [Int], second: [Int]) {
@@ -78,8 +64,6 @@ proof fn product_is_member(moves: [Permutation], size: Int, first: [Int], second
     prove every i, to in sent(first, second) { after_moves(moves, both.numbers, i) == to } by {
       ways_join(moves, a.numbers, b.numbers, i)
     }
-
-    prove makes(moves, both.numbers, sent(first, second))
   }
 }
 
@@ -92,14 +76,10 @@ proof fn power_is_member(moves: [Permutation], size: Int, member: Permutation, t
   decreases times
   claim is_member(moves, size, repeats_of(member.destinations, times))
 
-  if times == 0 {
-    identity_is_member(moves, size)
-    prove repeats_of(member.destinations, 0) == range_list(0, size)
-  } else {
+  if times > 0 {
     fewer = repeats_of(member.destinations, times - 1)
     power_is_member(moves, size, member, times - 1)
     product_is_member(moves, size, fewer, member.destinations)
-    prove repeats_of(member.destinations, times) == sent(fewer, member.destinations)
   }
 }
 
@@ -142,10 +122,6 @@ proof fn factorial_brings_back(destinations: [Int], position: Int) {
       }
     }
 
-    prove every times, visit in visits { 0 <= visit < size } by {
-      one_more_repeat(destinations, position, times)
-    }
-
     pigeonhole_in_range(visits, visit => visit, 0, size)
   }
 }
@@ -157,15 +133,11 @@ proof fn inverse_is_member(moves: [Permutation], size: Int, member: Permutation)
 
   times = factorial(size) - 1
   power_is_member(moves, size, member, times)
-  undoing_undoes(member)
   prove every position, from in undoing(member.destinations) {
     after_repeats(member.destinations, position, times) == from
   } by {
     factorial_brings_back(member.destinations, position)
-    one_more_repeat(member.destinations, position, times)
   }
-
-  prove repeats_of(member.destinations, times) == undoing(member.destinations)
 }
 
 // Whether the one list of moves can make each of the other's.
@@ -182,11 +154,6 @@ proof fn way_carries_over(moves: [Permutation], size: Int, others: [Permutation]
     shorter = way[..way.size - 1]
     way_carries_over(moves, size, others, shorter)
     product_is_member(moves, size, made_by(others, shorter, size), others[number].destinations)
-    prove made_by(others, way, size)
-      == sent(made_by(others, shorter, size), others[number].destinations)
-  } else {
-    identity_is_member(moves, size)
-    prove made_by(others, way, size) == range_list(0, size)
   }
 }
 
@@ -203,7 +170,6 @@ proof fn member_carries_over(
     if makes(others, way.numbers, member) { can_make(moves, member) }
   } by {
     way_carries_over(moves, size, others, way.numbers)
-    prove made_by(others, way.numbers, size) == member
   }
 }
 

@@ -31,8 +31,6 @@ proof fn left_over_is_all(placing: [Int], rest: [Int], target: [Int]) {
   claim (sent(placing, rest) == target) == (rest == left_over(placing, target))
 
   fills_every_position(placing)
-  prove every i, to in placing { undoing(placing)[to] == i }
-  prove every i, from in undoing(placing) { 0 <= from < placing.size and placing[from] == i }
 }
 
 proof fn way_rearranges(moves: [Permutation], size: Int, way: [Int]) {
@@ -43,8 +41,6 @@ proof fn way_rearranges(moves: [Permutation], size: Int, way: [Int]) {
   if way.last() is some(number) {
     shorter = way[..way.size - 1]
     way_rearranges(moves, size, shorter)
-    prove made_by(moves, way, size)
-      == sent(made_by(moves, shorter, size), moves[number].destinations)
   }
 }
 
@@ -57,7 +53,6 @@ proof fn halves_make(moves: [Permutation], size: Int, first: [Int], second: [Int
     to == after_moves(moves, first + second, i)
   } by {
     stays_in_range(moves, size, first, i)
-    ways_join(moves, first, second, i)
   }
 }
 
@@ -83,7 +78,6 @@ proof fn halves_are_found(
 
   claim best is some(found) and not is_better(way, found)
 
-  prove Way { numbers: way }.numbers.size >= search.depth
   (front, back) = (way[..search.depth], way[search.depth..])
   first = kept_for(search, moves, range_list(0, size), front)
   second = kept_for(search, moves, range_list(0, size), back)
@@ -113,9 +107,6 @@ proof fn finished_leaves_out(search: Search, moves: [Permutation], target: Permu
       finished_covers_all(search, moves, range_list(0, size), way.numbers)
       kept = Way { numbers: search.way(search.index_of(made_by(moves, way.numbers, size))) }
       prove not makes(moves, kept.numbers, target.destinations)
-      prove every i in 0..size {
-        after_moves(moves, kept.numbers, i) == made_by(moves, way.numbers, size)[i]
-      }
     }
   }
 }

@@ -156,7 +156,6 @@ proof fn periods_change_nothing(
       == after_repeats(destinations, position, other)
   } by {
     length = index.places[position].length
-    prove index.by_length.has(length)
     laps = (other - times.first.value()) / times.period.value() * (times.period.value() / length)
     arithmetic.is_multiple(other - times.first.value(), laps, length)
     returns_after_whole_laps(destinations, index, position, other - times.first.value())

@@ -122,12 +122,6 @@ proof fn one_more_move(moves: [Permutation], way: [Int], number: Int, start: [In
 
   claim placed(moves, way + [number], start)
     == sent(placed(moves, way, start), moves[number].destinations)
-
-  prove every position in start {
-    0 <= after_moves(moves, way, position) < moves[number].destinations.size
-  } by {
-    stays_in_range(moves, moves[number].destinations.size, way, position)
-  }
 }
 
 proof fn next_turn(
@@ -143,12 +137,6 @@ proof fn next_turn(
 
   if previous + 1 < earlier.steps.size {
     prove is_better(earlier.way(previous), earlier.way(previous + 1))
-    prove is_better(earlier.way(previous) + [moves.size], earlier.way(previous + 1) + [0])
-    prove every at in 0..search.steps.size {
-      is_better(search.way(at), earlier.way(previous + 1) + [0])
-    } by {
-      prove is_better(search.way(at), earlier.way(previous) + [moves.size])
-    }
   }
 }
 
@@ -204,8 +192,6 @@ proof fn finished_covers_all(search: Search, moves: [Permutation], start: [Int],
     shorter = way[..way.size - 1]
     finished_covers_all(search, moves, start, shorter)
     at = search.index_of(placed(moves, shorter, start))
-    prove way == shorter + [number]
-    one_more_move(moves, shorter, number, start)
     one_more_move(moves, search.way(at), number, start)
     _ = kept_for(search, moves, start, search.way(at) + [number])
   } else {
@@ -218,9 +204,5 @@ proof fn one_item_has_few_placings(search: Search, moves: [Permutation], size: I
   claim search.steps.size <= size
 
   ends = search.steps.entry_list().map(entry => after_moves(moves, entry.value.way, from))
-  prove every at, end in ends { search.steps.key_at(at) == [end] and 0 <= end < size } by {
-    stays_in_range(moves, size, search.way(at), from)
-  }
-
   pigeonhole_in_range(ends, end => end, 0, size)
 }

@@ -83,20 +83,6 @@ spec fn Level.has_grown_from(self, earlier: Level) -> Bool {
     }
 }
 
-proof fn no_moves_make_identity(destinations: [Int]) {
-  claim can_make([], destinations) == every position, to in destinations { to == position }
-
-  prove every way: Way {
-    if is_way([], way.numbers) { way.numbers.size == 0 }
-  } by {
-    if way.numbers.size > 0 { prove not (0 <= way.numbers[0] < 0) }
-  }
-
-  if every position, to in destinations { to == position } {
-    prove makes([], Way { numbers: [] }.numbers, destinations)
-  }
-}
-
 proof fn all_stay_members(
   moves: [Permutation],
   size: Int,
@@ -121,16 +107,12 @@ proof fn stays_sound(earlier: Level, level: Level, size: Int, generator: Permuta
 
   move_is_member(level.generators, size, earlier.generators.size)
   prefix_is_made(level.generators, size, earlier.generators)
-  all_stay_members(level.generators, size, earlier.generators, level.stabilizer.generators())
   prove every _, back in level.returns { is_member(level.generators, size, back.destinations) } by {
     member_carries_over(level.generators, size, earlier.generators, back.destinations)
   }
 
   prove every at in 0..level.returns.size {
     every number in 0..earlier.generators.size { level.covers(level.trial(at, number)) }
-  } by {
-    prove earlier.covers(earlier.trial(at, number))
-    prove level.trial(at, number) == earlier.trial(at, number)
   }
 }
 
@@ -141,7 +123,6 @@ proof fn keeps_covering(earlier: Level, level: Level, size: Int, member: [Int]) 
 
   if earlier.returns.position(member[level.base]) is some(at) {
     inner = sent(member, earlier.returns.value_at(at).destinations)
-    prove level.returns.position(member[level.base]) == at
     prefix_is_made(level.stabilizer.generators(), size, earlier.stabilizer.generators())
     member_carries_over(level.stabilizer.generators(), size, earlier.stabilizer.generators(), inner)
   }
@@ -193,17 +174,14 @@ proof fn way_is_covered(level: Level, size: Int, way: [Int]) {
   decreases way.size
   claim level.covers(made_by(level.generators, way, size))
 
-  made = made_by(level.generators, way, size)
   if way.last() is some(number) {
     shorter = way[..way.size - 1]
     before = made_by(level.generators, shorter, size)
     way_is_covered(level, size, shorter)
     way_makes_member(level.generators, size, shorter)
     move_stays_covered(level, size, before, number)
-    prove made == sent(before, level.generators[number].destinations)
   } else {
     identity_is_member(level.stabilizer.generators(), size)
-    prove made == range_list(0, size) and sent(made, made) == made
   }
 }
 
@@ -216,7 +194,6 @@ proof fn members_are_covered(level: Level, size: Int, member: [Int]) {
     if makes(level.generators, way.numbers, member) { level.covers(member) }
   } by {
     way_is_covered(level, size, way.numbers)
-    prove made_by(level.generators, way.numbers, size) == member
   }
 
   if level.covers(member) and level.returns.get(member[level.base]) is some(back) {
@@ -225,7 +202,6 @@ proof fn members_are_covered(level: Level, size: Int, member: [Int]) {
     inverse_is_member(level.generators, size, back)
     product_is_member(level.generators, size, inner, undoing(back.destinations))
     undoing_undoes(back)
-    prove sent(inner, undoing(back.destinations)) == member
   }
 }
 
@@ -234,9 +210,6 @@ proof fn group_makes_the_same(group: Group, moves: [Permutation], size: Int, mem
   claim is_member(group.generators(), size, member) == is_member(moves, size, member)
 
   if is_member(moves, size, member) { member_carries_over(group.generators(), size, moves, member) }
-  if is_member(group.generators(), size, member) {
-    member_carries_over(moves, size, group.generators(), member)
-  }
 }
 
 spec fn is_moved(moves: [Permutation], position: Int) -> Bool {
@@ -254,15 +227,6 @@ spec fn moved_count(moves: [Permutation], end: Int, apart_from: Int?) -> Int {
   if end <= 0 { return 0 }
   is_counted = is_moved(moves, end - 1) and not (apart_from is some(base) and base == end - 1)
   moved_count(moves, end - 1, apart_from) + if is_counted { 1 } else { 0 }
-}
-
-proof fn base_is_counted(moves: [Permutation], end: Int, base: Int) {
-  require is_moved(moves, base), base >= 0
-  decreases end
-  claim moved_count(moves, end, none)
-    == moved_count(moves, end, base) + if base < end { 1 } else { 0 }
-
-  if end > 0 { base_is_counted(moves, end - 1, base) }
 }
 
 proof fn stabilizer_moves_less(
