@@ -1,6 +1,6 @@
 import big
 import permutations { MoveSet, SizeMismatch, identity, parse }
-import ./helpers { all_of_size, best_ways, move_set, random_moves, riffles, shuffled }
+import ./helpers { all_of_size, best_ways, move_set, of, random_moves, riffles, shuffled }
 
 fn count_of(take set: MoveSet) -> Text { "{set.count()}" }
 
@@ -41,6 +41,21 @@ test "one move makes just its powers" (size: u8, seed: u32, other_seed: u32, tim
   var set = MoveSet(size, [p])
   expect set.count() == p.order() and set.can_reach(p.power(times))
   expect set.can_reach(other) == (p.repeats_to(other) is not none)
+}
+
+test "moves that keep pairs together make every order of the pairs" {
+  pairs = each(2..=12)
+  size = 2 * pairs
+  turn = of(List.filled_by(size, i => (i + 2) % size))
+  var set = MoveSet(size, [parse(size, "(0 1)"), parse(size, "(0 2)(1 3)"), turn])
+
+  // The pairs can come in any order, each either way round, but can't be split.
+  var expected = big.Integer.from_int(1)
+  for n in 1..=pairs { expected = expected.mul_int(2 * n) }
+
+  expect set.count() == expected
+  expect set.can_reach(of(List.filled_by(size, i => size - 1 - i)))
+  expect not set.can_reach(parse(size, "(1 2)"))
 }
 
 test "the reach of a target of another size is refused" {

@@ -1,4 +1,6 @@
 import permutations { SizeMismatch, identity, parse }
+import sim
+import tasks
 import ./helpers { all_of_size, best_ways, move_set, of, random_moves, riffles }
 
 test "the shortest way is the first in dictionary order, if it's within the limit" {
@@ -65,4 +67,12 @@ test "a target is soon out of reach when most of the items never move" {
 test "a way to a target of another size is refused" {
   var set = move_set(3, [])
   expect set.shortest_way(identity(4), 0) fails SizeMismatch { expected: 3, found: 4 }
+}
+
+test "a negative limit panics" {
+  sim.allow_panics(1)
+  expect tasks.isolated(() => {
+    var set = move_set(3, [])
+    set.shortest_way(identity(3), -1)
+  }) fails tasks.StopReport { reason: :panic, .. }
 }
