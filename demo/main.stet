@@ -27,6 +27,30 @@ fn shuffle_cards() {
   }
 }
 
+fn plan_riffles() {
+  out_riffle = permutations.from_sources(List.filled_by(52, i => i / 2 + i % 2 * 26))
+  in_riffle = permutations.from_sources(List.filled_by(52, i => i / 2 + (i + 1) % 2 * 26))
+  reversed = permutations.from_sources(List.filled_by(52, i => 51 - i))
+  if in_riffle.repeats_to(reversed) is some(times) {
+    Console.print("{times} in-riffles reverse a deck.")
+  }
+
+  var riffles = permutations.MoveSet(52, [out_riffle, in_riffle])
+  Console.print("The two riffles make {riffles.count()} orders of it.")
+  if riffles.route(0, 13) is some(way) {
+    Console.print("The riffles {way} bring the top card to position 13.")
+  }
+
+  for target in [reversed, permutations.parse(52, "(0 51)"), permutations.parse(52, "(0 1)")] {
+    name = if target == reversed { "The reversed deck" } else { "The swap {target}" }
+    match riffles.shortest_way(target, 30) {
+      :found(way) => Console.print("{name} takes {way.size} riffles.")
+      :too_far => Console.print("{name} takes more than 30 riffles.")
+      :out_of_reach => Console.print("{name} can't be made by riffles.")
+    }
+  }
+}
+
 fn rewire_cable() {
   crossover = permutations.parse(8, "(0 2)(1 5)")
   Console.print(
@@ -42,5 +66,6 @@ fn rewire_cable() {
 fn main() {
   reorder_columns()
   shuffle_cards()
+  plan_riffles()
   rewire_cable()
 }
