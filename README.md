@@ -1,5 +1,5 @@
 # permutations
-Rearrangements as values, for Stet programs. Build one from positions, cycles, swaps or two arrangements, and then apply it, compose it, invert it, or take its powers and roots.
+Rearrangements as values, for Stet programs. Build one from positions, cycles, swaps or two arrangements, and then apply it, compose it, invert it, or take its powers and roots. With a set of them as moves, ask what they can reach, and the shortest way there.
 
 Add the package to your project with `stet add PATH/TO/THIS/FOLDER local/permutations`, and import it:
 
@@ -48,6 +48,7 @@ demo/main.stet is a longer example, with columns, cards and wires. Build it with
 | `p.then(q)`, `p.inverse()` | `p` followed by `q`, and the permutation that undoes `p`. |
 | `p.power(times)` | `p` repeated, or its inverse if `times` is negative. `big_power` takes a `big.Integer`. |
 | `p.root(times)` | A permutation whose `power(times)` is `p`. If there's none, it fails with a `NoRoot` that names one length of cycle at fault, as described below. `big_root` takes a `big.Integer`. |
+| `p.repeats_to(target)` | The fewest repeats, 0 or more, that make the target, as a `big.Integer`, or none if no number would. |
 | `p.order()` | The fewest repeats that bring every item back, as a `big.Integer`. |
 | `p.swaps()`, `p.parity()` | The fewest swaps that make `p`, and whether their number is `:even` or `:odd`. |
 | `p.cycles()` | The cycles of the positions that move. |
@@ -57,6 +58,43 @@ demo/main.stet is a longer example, with columns, cards and wires. Build it with
 | `p.relabeling_to(q)` | Labels that turn `p` into `q`, or none if their cycle lengths differ. |
 | `p.size()`, `p.destinations`, `p.sources()` | Its size, and its positions in either form. |
 
+## Sets of moves
+A `MoveSet` has some permutations of one size, numbered from 0 in the order given. Any move may be made any number of times, in any order. Undoing one isn't a move, unless you list its inverse too. A *way* is a list of move numbers.
+
+```stet
+import local/permutations
+
+fn main() {
+  out_riffle = permutations.from_sources(List.filled_by(52, i => i / 2 + i % 2 * 26))
+  in_riffle = permutations.from_sources(List.filled_by(52, i => i / 2 + (i + 1) % 2 * 26))
+  var riffles = permutations.MoveSet(52, [out_riffle, in_riffle])
+
+  Console.print("{riffles.count()}")  // 27064431817106664380040216576000000
+  Console.print("{riffles.can_reach(permutations.parse(52, "(0 1)"))}")  // false
+  if riffles.route(0, 13) is some(way) { Console.print("{way}") }  // [1, 1, 0, 1]
+
+  reversed = permutations.from_sources(List.filled_by(52, i => 51 - i))
+  match riffles.shortest_way(reversed, 30) {
+    :found(way) => Console.print("{way.size} riffles")  // 26 riffles
+    :too_far => Console.print("more than 30 riffles")
+    :out_of_reach => Console.print("never")
+  }
+}
+```
+
+| Call | Returns | Fails with |
+|-|-|-|
+| `MoveSet(size, moves)` | The set. Its `size` and `moves` can be read back. | `SizeMismatch` |
+| `set.play(way)` | The permutation that those moves make, from first to last. | `BadMove`, with the `number` |
+| `set.count()` | How many different permutations can be made, including the identity, as a `big.Integer`. | |
+| `set.can_reach(target)` | Whether any number of moves would make the target. | `SizeMismatch` |
+| `set.shortest_way(target, limit)` | `:found(way)` if the shortest way has at most `limit` moves, `:too_far` if it has more, or `:out_of_reach` if there's none. It panics if the limit is negative. | `SizeMismatch` |
+| `set.route(from, to)` | The shortest way that brings the item at `from` to `to`, whatever happens to the rest, or none if no way would. | `BadPosition` |
+
+- Among equally short ways, you get the first in dictionary order.
+- Keep the set in a `var`, and pass it on with `edit`. `count`, `can_reach` and `shortest_way` remember in it what the moves can make, so only the first answer is slow. Its moves never change.
+- **The limit is trusted, as a size is.** A long search can outgrow memory, which stops the program, so cap any limit that comes from outside before you pass it. With two moves, each 2 added to the limit can double the time and the memory.
+
 ## When a root is refused
 A `NoRoot` has the `length` of some cycles that rule the root out, their `count`, and `multiple_of`, which says how many would be enough. With the same exponent, cycles of that length rule out a root exactly when their count isn't a multiple of it. It names only one length, though others may be at fault too.
 
@@ -65,7 +103,26 @@ A `NoRoot` has the `length` of some cycles that rule the root out, their `count`
 It's an `Int?`, and is none if the exponent is 0 or that divisor is too large for an Int. Then no permutation with a cycle of that length has such a root, and the message ends "and would have to be 0".
 
 ## Time and memory
-Time and memory grow in proportion to the size. A power or a root of ten million randomly shuffled items takes about two seconds. The exponent is divided for each different cycle length, and not for each item, so thousands of digits add hardly anything. A million digits added about a second for ten million items with 4,472 different lengths.
+For the calls on a permutation, time and memory grow in proportion to the size. A power or a root of ten million randomly shuffled items takes about two seconds. The exponent is divided for each different cycle length, and not for each item, so thousands of digits add hardly anything. A million digits added about a second for ten million items with 4,472 different lengths.
+
+These times include making the set, and were measured on one core. test/full_size.stet prints most of them.
+
+| Question | Time |
+|-|-|
+| Repeats of a random shuffle of a million items | 0.4 s |
+| A route with two moves on a million items, whether it takes 20 moves or a million | 0.2 s |
+| The first count or reach on 100 items, with two to four moves | 0.2 to 0.7 s |
+| A thousand more questions about reach | 0.03 s |
+| The count of `(0 1)` and `(0 1 2 …)` on 200 items, and on 300 | 5 s, and 29 s |
+| With the riffles on 52 cards, too far with a limit of 30 | 0.05 s, in 32 MB |
+| The same with a limit of 40 | 1.4 s, in 0.9 GB |
+| The same with a limit of 46 | 13 s, in 7 GB |
+| Out of reach on 52 cards, with a limit of a billion | 0.01 s |
+| A way of 4 riffles on a million cards, with a limit of a billion | 0.2 s |
+
+Count and reach are for hundreds of items, and not for millions. They keep at least one permutation for each position that an item can get to, and up to half the size squared. `shortest_way` needs the same work before it can say that a target is out of reach, or that one it hasn't met is too far. It searches a little first, so a short way is found even on a set that's too large to count.
+
+The search keeps every permutation that half the moves can make, and stops as soon as it has the way. So a generous limit costs nothing extra when the way is short, or the target is out of reach.
 
 ## What's proved
 - A permutation never loses an item or repeats one. A list of positions is accepted exactly when it has each position once.
@@ -84,9 +141,15 @@ Time and memory grow in proportion to the size. A power or a root of ten million
 - `parse` accepts exactly the text that grammar.stet describes, if `from_cycles` would accept its cycles, and follows them in the same way. Other text is refused at the byte where that grammar stops.
 - A permutation prints as its cycles, and that text parses as the same permutation.
 - A relabeling that's returned turns the one permutation into the other, and none is returned only if there isn't one. Two permutations of the same size have one exactly when their `cycle_lengths` are equal.
-- A `BadPosition` or a `BadArrangement` names a position that has that fault, and a `SizeMismatch` has the two sizes.
+- The repeats that are returned make the target, and no fewer would. None is returned only if no number from 0 up would do.
+- A set is made exactly when its moves all have its size, and keeps them as given, whatever it's asked. `play` accepts exactly the numbers of its moves, and makes those moves from first to last.
+- The count is exactly the number of different permutations that ways of any length make, and `can_reach` is true exactly when some way makes the target. What the set remembers never changes an answer.
+- A way that's found makes the target and is within the limit. No way is shorter, and none as short comes before it in dictionary order. A target that's too far can be made, but by no way within the limit, and one that's out of reach is made by no way at all.
+- A route brings the item there, and no shorter way does, nor one as short that comes before it. None is returned only if no way would do. It's refused exactly when a position is out of range.
+- `repeats_to`, `can_reach` and `shortest_way` are refused exactly when the target has another size.
+- A `BadPosition` or a `BadArrangement` names a position that has that fault, a `BadMove` names a number of the way that isn't a move's, and a `SizeMismatch` has the two sizes.
 - No index or sum in the package goes out of range, apart from a bad position given to `cycle_of`.
-- With that one exception, printing and every call in the tables above finish without a panic, given enough memory and stack.
+- With that exception and a negative limit, printing and every call in the tables above finish without a panic, given enough memory and stack.
 
 proved.stet states the laws about several calls, and proofs/ has the lemmas.
 
@@ -97,12 +160,13 @@ proved.stet states the laws about several calls, and proofs/ has the lemmas.
 - Nothing is proved about time or memory.
 
 ## What's checked as it runs
-`cycle_of` panics if its position is out of range. No rule above depends on a call checking its own answer.
+`cycle_of` panics if its position is out of range, and `shortest_way` if its limit is negative. No rule above depends on a call checking its own answer. `repeats_to` does compare one power with the target, but it's proved that no other power could match.
 
 ## What's only tested
 - Each failure's message, and which fault is named when there are several.
 - Which root or relabeling is chosen when several would do.
 - That permutations work as keys.
 - That each call is quick on 200,000 items, and that powers, roots and refusals still are with an exponent of over a million digits. The times above were measured by hand.
+- That repeats, routes, counts, reach and shortest ways are quick at the sizes in test/full_size.stet, and that a generous limit doesn't slow down a short way or a target that's out of reach.
 
-The tests also compare with slow models on every permutation of up to five or six items, and use random ones of up to 255. `parse` is given every text of up to six characters from a set of seven, as well as random and damaged text.
+The tests also compare with slow models on every permutation of up to five or six items, and use random ones of up to 255. Repeats are compared for every shuffle and target of up to five items, and counts, reach, ways and routes for random sets of up to three moves on up to five. `parse` is given every text of up to six characters from a set of seven, as well as random and damaged text.
