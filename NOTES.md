@@ -1,7 +1,7 @@
 # Notes
 
 ## Open questions about the spec
-None.
+- Should cycle notation have a way to quote a name? The request for names didn't say what to do with one that's empty, that has a blank, a comma or a parenthesis, or that two positions share. Written as it is, `(id first name)` would read back as something else or not at all, against rule 6. So for now such a name is refused, but only where it's needed: see the last rules below.
 
 ## Rules that must always hold
 1. A permutation never loses an item or repeats one, and input that would is refused.
@@ -9,13 +9,14 @@ None.
 3. Composing two permutations is the same as applying one and then the other, and a power is the same as repeating one that many times, however many that is.
 4. A root that I'm given, raised to its power, is exactly the original.
 5. I'm refused a root only if there isn't one, and the reason that I'm given is true.
-6. The swaps, the cycles and the cycle notation that I'm given all rebuild the same permutation.
+6. The swaps, the cycles and the cycle notation that I'm given all rebuild the same permutation. Notation with names does so when it's read with the same names.
 7. A relabeling that I'm given turns the one permutation into the other, and I'm refused one only if there isn't one.
-8. Cycles and cycle notation that I give are followed as written, and refused only if they're malformed, overlap or leave the range.
+8. Cycles and cycle notation that I give are followed as written, and refused only if they're malformed, overlap or leave the range. With names, a word leaves the range unless it's the name of exactly one position.
 9. The order is the fewest repeats that bring every item back, the swaps are the fewest that would do, and the parity is that of any swaps that would.
 10. The multiple that a refused root tells me is both needed and enough. With the same exponent, cycles of that length rule out a root exactly when their count isn't a multiple of it. If I'm told none, any such cycle rules it out.
 11. Any repeats, way or route that I'm given does exactly what I asked, and no shorter one would. Among equally short lists of moves, it's the first in dictionary order.
 12. I'm told that something can't be done only if nothing would do it, and that it's too far only if it can be done with more moves. Reach and count are certain, and never just very likely.
+13. With the names `0`, `1`, `2` and so on, in that order, I'm given exactly the text that I get without names.
 
 ## Other rules
 - A list or a permutation of another size is refused. A row with one column too many is more likely a mistake than a wish to leave that column alone.
@@ -40,3 +41,9 @@ None.
 - Making a set of moves does no searching. The first question that needs to know all that the moves can make works that out, and the set remembers it.
 - Where several moves, move numbers or a route's two positions are at fault, the refusal is about the first.
 - A route from a position to itself is still refused if the position is out of range.
+- With names, cycles start and are ordered by position, and not by name.
+- With names, a word is any run of characters other than blanks, commas and parentheses. The blanks are space, tab, CR and LF, so any other kind of space is part of a word.
+- A word has to match a name byte for byte. A number is just another word, of any length, and never stands for a position.
+- Reading with names refuses bad notation first. Otherwise it refuses the first word in the text that isn't a name, that several positions share, or that was already used, even in a cycle of one.
+- Writing with names refuses a list of another size first. Otherwise it refuses the lowest position that moves and whose name isn't a word, or is also another position's.
+- Any name will do for a position that doesn't move, or that the text doesn't mention. So a header row with a `first name` or two empty columns still works for its other columns.
