@@ -3,6 +3,7 @@ part of permutations
 
 const spaces = ascii_set(" \t\r\n")
 const separators = ascii_set(" \t\r\n,")
+const delimiters = ascii_set(" \t\r\n,()")
 const digits = ascii_set("0123456789")
 
 // The text stops being cycle notation at this byte, counting from 0.

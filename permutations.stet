@@ -9,7 +9,7 @@ must only panic explicitly
 import big
 import ./arithmetic
 
-part arrangements, cycles, cycle_index, grammar, notation, powers, relabeling, roots, swaps
+part arrangements, cycles, cycle_index, grammar, names, notation, powers, relabeling, roots, swaps
 part groups, moves, search
 part proofs/cosets, proofs/counting, proofs/listing, proofs/making, proofs/matching
 part proofs/meeting, proofs/reading, proofs/refusal

@@ -1,0 +1,61 @@
+import permutations { BadName, SizeMismatch, between, identity, parse }
+import ./helpers { shuffled }
+
+const columns: List<Text> = ["id", "name", "city"]
+const pins: List<Text> = ["TX+", "TX-", "RX+", "p4", "p5", "RX-", "p7", "p8"]
+const from_one: List<Text> = ["1", "2", "3", "4"]
+const cards: List<Text> = ["A♠", "K♥", "Q♦"]
+
+test "each position is written as its name" {
+  expect between(columns, ["city", "id", "name"]).named_text(columns) == "(id name city)"
+  expect parse(8, "(0 2)(1 5)").named_text(pins) == "(TX+ RX+)(TX- RX-)"
+  expect parse(4, "(0 1 2 3)").power(2).named_text(from_one) == "(1 3)(2 4)"
+  expect parse(3, "(0 2 1)").named_text(cards) == "(A♠ Q♦ K♥)"
+}
+
+test "cycles start and are ordered by position, and not by name" {
+  expect parse(4, "(0 3)(1 2)").named_text(["Z", "Y", "X", "W"]) == "(Z W)(Y X)"
+}
+
+test "the identity is written with no names" {
+  expect identity(2).named_text(["a", "b"]) == "()"
+  expect identity(0).named_text([]) == "()"
+}
+
+test "names that count from 0 give the text that's printed without names" (size: u8, seed: u32) {
+  p = shuffled(size, seed)
+  expect p.named_text(List.filled_by(size, i => "{i}")) == "{p}"
+}
+
+test "a list of names of another size is refused, before any fault in a name" {
+  p = parse(3, each("()", "(0 1)", "(0 1 2)"))
+  expect p.named_text(["a", "b"]) fails SizeMismatch { expected: 3, found: 2 }
+  expect p.named_text(["", "", "", ""]) fails SizeMismatch { expected: 3, found: 4 }
+  message = p.named_text(["a", "b"]) catch e { "{e}" }
+  expect message == "expected a size of 3, but found 2"
+}
+
+test "a name that isn't one word is refused only if its position moves" {
+  name = each("", "first name", " a", "a\t", "a\r", "a\n", "a,b", "(a", "a)", "id)(city")
+  names: List<Text> = ["id", name, "city"]
+  expect parse(3, "(0 1)").named_text(names) fails :not_a_word(1)
+  expect parse(3, "(0 2)").named_text(names) == "(id city)"
+}
+
+test "a name that two positions have is refused only if one of them moves" {
+  names: List<Text> = ["GND", "TX", "GND", "RX"]
+  expect parse(4, "(0 1)").named_text(names) fails :not_unique(0)
+  expect parse(4, "(1 2)").named_text(names) fails :not_unique(2)
+  expect parse(4, "(1 3)").named_text(names) == "(TX RX)"
+}
+
+test "of several names that can't be written, the lowest position's is refused" {
+  expect parse(4, "(0 3)(1 2)").named_text(["a", "b", "b", ""]) fails :not_unique(1)
+  expect parse(2, "(0 1)").named_text(["", ""]) fails :not_a_word(0)
+}
+
+test "a refused name's message gives its position" {
+  expect "{BadName.not_a_word(1)}"
+    == "the name of position 1 is empty, or has a blank, a comma or a parenthesis"
+  expect "{BadName.not_unique(2)}" == "position 2 has the same name as another"
+}
