@@ -6,29 +6,48 @@ part of permutations
 pub spec data Mistake { at: Int }
 
 // The cycles that are written from `at` on. Each is in parentheses, and may have blanks around it.
-pub spec fn cycles_written(text: [u8], at: Int) -> List<List<Int>> fails Mistake {
+pub spec fn cycles_written(text: [u8], at: Int, labels: Labels) -> List<List<Int>> fails Mistake {
   decreases text.size - at
 
   byte = text.get(at) else return []
-  if is_blank_byte(byte) { return cycles_written(text, at + 1) }
+  if is_blank_byte(byte) { return cycles_written(text, at + 1, labels) }
   if byte != '(' { fail Mistake { at } }
-  (cycle, end) = rest_of_cycle(text, at + 1)
-  [cycle] + cycles_written(text, end)
+  (cycle, end) = rest_of_cycle(text, at + 1, labels)
+  [cycle] + cycles_written(text, end, labels)
 }
 
-// The positions that are written from `at` to the next ")", and where the text goes on after that.
-pub spec fn rest_of_cycle(text: [u8], at: Int) -> (List<Int>, Int) fails Mistake {
+// The labels that are written from `at` to the next ")", and where the text goes on after that.
+pub spec fn rest_of_cycle(text: [u8], at: Int, labels: Labels) -> (List<Int>, Int) fails Mistake {
   decreases text.size - at
   claim if succeeds { at < result.1 <= text.size }
 
   byte = text.get(at) else fail Mistake { at }
   if byte == ')' { return ([], at + 1) }
-  if is_blank_byte(byte) or byte == ',' { return rest_of_cycle(text, at + 1) }
-  digits_end = end_of_digits(text, at)
-  position = parsed_int(text[at..digits_end]) else fail Mistake { at }
-  if position > Int.max_value() { fail Mistake { at } }
-  (rest, end) = rest_of_cycle(text, digits_end)
-  ([position] + rest, end)
+  if is_blank_byte(byte) or byte == ',' { return rest_of_cycle(text, at + 1, labels) }
+  (label, label_end) = label_written(text, at, labels)
+  (rest, end) = rest_of_cycle(text, label_end, labels)
+  ([label] + rest, end)
+}
+
+// The label that starts at `at`, and where it ends. A number is given as its value, and a word as
+// the byte where it starts.
+pub spec fn label_written(text: [u8], at: Int, labels: Labels) -> (Int, Int) fails Mistake {
+  require 0 <= at <= text.size
+  claim if succeeds { at < result.1 <= text.size }
+
+  match labels {
+    :numbers => {
+      end = end_of_digits(text, at)
+      position = parsed_int(text[at..end]) else fail Mistake { at }
+      if position > Int.max_value() { fail Mistake { at } }
+      (position, end)
+    }
+    :words => {
+      end = end_of_word(text, at)
+      if end == at { fail Mistake { at } }
+      (at, end)
+    }
+  }
 }
 
 pub spec fn end_of_digits(text: [u8], at: Int) -> Int {
@@ -37,6 +56,14 @@ pub spec fn end_of_digits(text: [u8], at: Int) -> Int {
   claim at <= result <= text.size
 
   if at < text.size and '0' <= text[at] <= '9' { end_of_digits(text, at + 1) } else { at }
+}
+
+pub spec fn end_of_word(text: [u8], at: Int) -> Int {
+  require 0 <= at <= text.size
+  decreases text.size - at
+  claim at <= result <= text.size
+
+  if at < text.size and is_word_byte(text[at]) { end_of_word(text, at + 1) } else { at }
 }
 
 // How some cycles are printed.
@@ -50,5 +77,7 @@ pub spec fn printed_positions(positions: [Int]) -> [u8] {
   if positions.size == 1 { return signed_decimal(last) }
   printed_positions(positions[..positions.size - 1]) + " ".bytes + signed_decimal(last)
 }
+
+pub spec fn is_word_byte(byte: u8) -> Bool { not (is_blank_byte(byte) or byte is ',' | '(' | ')') }
 
 pub spec fn is_blank_byte(byte: u8) -> Bool { byte is ' ' | '\t' | '\r' | '\n' }

@@ -16,6 +16,19 @@ BadName is Shown {
   }
 }
 
+// Why a word of a text doesn't stand for a position. Each case has the word.
+pub type BadWord = unknown(Text) | used_twice(Text) | ambiguous(Text)
+
+BadWord is Shown {
+  fn text(self) -> Text {
+    match self {
+      :unknown(word) => "\"{word}\" isn't one of the names"
+      :used_twice(word) => "\"{word}\" is used twice"
+      :ambiguous(word) => "\"{word}\" is the name of more than one position"
+    }
+  }
+}
+
 // The positions that have some name.
 type Bearers = one(Int) | several
 
@@ -34,6 +47,33 @@ pub fn Permutation.named_text(self, names: [Text]) -> Text fails SizeMismatch | 
   cycles = @cycles()
   if cycles.is_empty() { return "()" }
   cycles.map(cycle => "({cycle.map(position => names[position]).join(" ")})").join("")
+}
+
+// Reads cycle notation whose words are these names. The permutation has a position for each name.
+// A name that the text doesn't use may be anything.
+pub fn parse_named(names: [Text], text: Str) -> Permutation fails BadNotation | BadWord {
+  written = read_cycles(text.bytes, :words)
+  bearers = bearers_by_name(names)
+  var cycles = List<List<Int>>(), is_used = List.filled(names.size, false)
+  for starts in written {
+    var cycle = List<Int>()
+    for start in starts {
+      word = text[start..word_end(text.bytes, start)]
+      position = match bearers.get(word) {
+        some(:one(only)) => only
+        some(:several) => fail BadWord.ambiguous(word)
+        none => fail BadWord.unknown(word)
+      }
+
+      if is_used[position] { fail BadWord.used_twice(word) }
+      is_used[position] = true
+      cycle.push(position)
+    }
+
+    cycles.push(cycle)
+  }
+
+  from_cycles(names.size, cycles) catch _ { panic("each word had a position of its own") }
 }
 
 fn bearers_by_name(names: [Text]) -> Map<Text, Bearers> {

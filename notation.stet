@@ -6,6 +6,9 @@ const separators = ascii_set(" \t\r\n,")
 const delimiters = ascii_set(" \t\r\n,()")
 const digits = ascii_set("0123456789")
 
+// What stands for each position in a text.
+pub type Labels = numbers | words
+
 // The text stops being cycle notation at this byte, counting from 0.
 pub data BadNotation { at: Size }
 
@@ -16,7 +19,7 @@ BadNotation is Shown {
 Permutation is Shown {
   fn text(self) -> Text {
     claim result.bytes == if @cycles().is_empty() { "()".bytes } else { printed_cycles(@cycles()) }
-    claim cycles_written(result.bytes, 0) returns written
+    claim cycles_written(result.bytes, 0, :numbers) returns written
       and are_separate(written, @size())
       and is_made_of(@destinations, written)
 
@@ -43,7 +46,7 @@ Permutation is Shown {
 // Reads cycle notation, in which spaces or commas separate the positions. It needs the size, since
 // the notation leaves out the positions that don't move.
 pub fn parse(size: Size, text: Str) -> Permutation fails BadNotation | BadPosition {
-  claim if cycles_written(text.bytes, 0) returns written {
+  claim if cycles_written(text.bytes, 0, :numbers) returns written {
     if are_separate(written, size) {
       succeeds and result.size() == size and is_made_of(result.destinations, written)
     } else {
@@ -51,36 +54,44 @@ pub fn parse(size: Size, text: Str) -> Permutation fails BadNotation | BadPositi
     }
   }
 
-  claim if cycles_written(text.bytes, 0) fails mistake {
+  claim if cycles_written(text.bytes, 0, :numbers) fails mistake {
     fails BadNotation { at } and at == mistake.at
   }
 
-  var cycles = List<List<Int>>(), at: Size = text.bytes.skip(0, spaces)
-  proof passes_spaces(text.bytes, 0, at)
+  from_cycles(size, read_cycles(text.bytes, :numbers))
+}
+
+// Reads all the cycles. A number is given as its value, and a word as the byte where it starts.
+fn read_cycles(text: [u8], labels: Labels) -> List<List<Int>> fails BadNotation {
+  spec whole = cycles_written(text, 0, labels)
+  claim if succeeds { whole == result }
+  claim if fails BadNotation { at: wrong } { whole fails mistake and mistake.at == wrong }
+
+  var cycles = List<List<Int>>(), at: Size = text.skip(0, spaces)
+  proof passes_spaces(text, 0, at, labels)
   while at < text.size {
-    spec whole = cycles_written(text.bytes, 0)
-    spec rest = cycles_written(text.bytes, at)
+    spec rest = cycles_written(text, at, labels)
 
     invariant at == text.size or not is_blank_byte(text[at])
     invariant if whole succeeds { whole == cycles + rest }
     invariant if whole fails mistake { rest fails mistake }
     decreases text.size - at
 
-    cycles.push(read_cycle(text.bytes, edit at))
-    proof passes_spaces(text.bytes, at, text.bytes.skip(at, spaces))
-    at = text.bytes.skip(at, spaces)
+    cycles.push(read_cycle(text, edit at, labels))
+    proof passes_spaces(text, at, text.skip(at, spaces), labels)
+    at = text.skip(at, spaces)
   }
 
-  from_cycles(size, cycles)
+  cycles
 }
 
 // Reads the cycle that starts at `at`, and moves `at` past it.
-fn read_cycle(text: [u8], edit at: Size) -> List<Int> fails BadNotation {
+fn read_cycle(text: [u8], edit at: Size, labels: Labels) -> List<Int> fails BadNotation {
   require at < text.size
   claim if succeeds { old at < at <= text.size }
 
   spec start = old at
-  spec whole = rest_of_cycle(text, start + 1)
+  spec whole = rest_of_cycle(text, start + 1, labels)
   claim if succeeds { text[start] == '(' and whole.0 == result and whole.1 == at }
   claim if fails BadNotation { at: wrong } {
     if text[start] == '(' { whole fails mistake and mistake.at == wrong } else { wrong == start }
@@ -88,23 +99,47 @@ fn read_cycle(text: [u8], edit at: Size) -> List<Int> fails BadNotation {
 
   if text[at] != '(' { fail BadNotation { at } }
   at = text.skip(at + 1, separators)
-  proof passes_separators(text, start + 1, at)
+  proof passes_separators(text, start + 1, at, labels)
   var cycle = List<Int>()
   while text.get(at) != ')' {
-    spec rest = rest_of_cycle(text, at)
+    spec rest = rest_of_cycle(text, at, labels)
 
     invariant at == text.size or not separators.has(text[at])
     invariant if whole succeeds { whole.0 == cycle + rest.0 and whole.1 == rest.1 }
     invariant if whole fails mistake { rest fails mistake }
     decreases text.size - at
 
-    end = text.skip(at, digits)
-    proof passes_digits(text, at, end)
-    cycle.push(text[at..end].to_int() else fail BadNotation { at })
+    (label, end) = read_label(text, at, labels)
+    cycle.push(label)
     at = text.skip(end, separators)
-    proof passes_separators(text, end, at)
+    proof passes_separators(text, end, at, labels)
   }
 
   at += 1
   cycle
+}
+
+// Reads the number or the word that starts at `at`, and returns it with where it ends.
+fn read_label(text: [u8], at: Size, labels: Labels) -> (Int, Size) fails BadNotation {
+  require at <= text.size
+
+  match labels {
+    :numbers => {
+      end = text.skip(at, digits)
+      proof passes_digits(text, at, end)
+      (text[at..end].to_int() else fail BadNotation { at }, end)
+    }
+    :words => {
+      end = word_end(text, at)
+      if end == at { fail BadNotation { at } }
+      (at, end)
+    }
+  }
+}
+
+// Returns where the word that starts at `at` ends, which is `at` if there's none.
+fn word_end(text: [u8], at: Size) -> Size {
+  require at <= text.size
+
+  if text[at..].find_in(delimiters) is some(length) { at + length } else { text.size }
 }

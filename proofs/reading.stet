@@ -2,23 +2,33 @@
 part of permutations
 
 // The reader passes over a whole run of bytes where the grammar takes one at a time.
-proof fn passes_spaces(text: [u8], from: Int, to: Int) {
+proof fn passes_spaces(text: [u8], from: Int, to: Int, labels: Labels) {
   require 0 <= from <= to <= text.size, every at in from..to { is_blank_byte(text[at]) }
   decreases to - from
-  claim if cycles_written(text, from) returns cycles { cycles_written(text, to) == cycles }
-  claim if cycles_written(text, from) fails mistake { cycles_written(text, to) fails mistake }
+  claim if cycles_written(text, from, labels) returns cycles {
+    cycles_written(text, to, labels) == cycles
+  }
 
-  if from < to { passes_spaces(text, from + 1, to) }
+  claim if cycles_written(text, from, labels) fails mistake {
+    cycles_written(text, to, labels) fails mistake
+  }
+
+  if from < to { passes_spaces(text, from + 1, to, labels) }
 }
 
-proof fn passes_separators(text: [u8], from: Int, to: Int) {
+proof fn passes_separators(text: [u8], from: Int, to: Int, labels: Labels) {
   require 0 <= from <= to <= text.size
   require every at in from..to { is_blank_byte(text[at]) or text[at] == ',' }
   decreases to - from
-  claim if rest_of_cycle(text, from) returns rest { rest_of_cycle(text, to) == rest }
-  claim if rest_of_cycle(text, from) fails mistake { rest_of_cycle(text, to) fails mistake }
+  claim if rest_of_cycle(text, from, labels) returns rest {
+    rest_of_cycle(text, to, labels) == rest
+  }
 
-  if from < to { passes_separators(text, from + 1, to) }
+  claim if rest_of_cycle(text, from, labels) fails mistake {
+    rest_of_cycle(text, to, labels) fails mistake
+  }
+
+  if from < to { passes_separators(text, from + 1, to, labels) }
 }
 
 proof fn passes_digits(text: [u8], from: Int, to: Int) {
@@ -38,7 +48,7 @@ proof fn cycles_read_back(text: [u8], at: Int, cycles: [List<Int>]) {
   }
 
   decreases cycles.size
-  claim cycles_written(text, at) == cycles
+  claim cycles_written(text, at, :numbers) == cycles
 
   if cycles.first() is some(cycle) {
     inside = printed_positions(cycle)
@@ -51,12 +61,12 @@ proof fn cycles_read_back(text: [u8], at: Int, cycles: [List<Int>]) {
 
 proof fn positions_read_back(text: [u8], from: Int, to: Int, positions: [Int]) {
   require 0 <= from <= to < text.size, text[from..to] == printed_positions(positions)
-  require text[to] is ' ' | ')', rest_of_cycle(text, to) succeeds
+  require text[to] is ' ' | ')', rest_of_cycle(text, to, :numbers) succeeds
   require every position in positions { 0 <= position <= Int.max_value() }
   decreases positions.size
 
-  spec rest = rest_of_cycle(text, to)
-  claim rest_of_cycle(text, from) == (positions + rest.0, rest.1)
+  spec rest = rest_of_cycle(text, to, :numbers)
+  claim rest_of_cycle(text, from, :numbers) == (positions + rest.0, rest.1)
 
   if positions.last() is some(last) {
     start = to - signed_decimal(last).size
@@ -69,11 +79,11 @@ proof fn positions_read_back(text: [u8], from: Int, to: Int, positions: [Int]) {
 
 proof fn position_reads_back(text: [u8], from: Int, to: Int, position: Int) {
   require 0 <= from <= to < text.size, text[from..to] == signed_decimal(position)
-  require text[to] is ' ' | ')', rest_of_cycle(text, to) succeeds
+  require text[to] is ' ' | ')', rest_of_cycle(text, to, :numbers) succeeds
   require 0 <= position <= Int.max_value()
 
-  spec rest = rest_of_cycle(text, to)
-  claim rest_of_cycle(text, from) == ([position] + rest.0, rest.1)
+  spec rest = rest_of_cycle(text, to, :numbers)
+  claim rest_of_cycle(text, from, :numbers) == ([position] + rest.0, rest.1)
 
   prove every at in from..to { text[at] == decimal(position)[at - from] }
 }

@@ -1,4 +1,5 @@
-import permutations { BadName, SizeMismatch, between, identity, parse }
+import permutations { BadName, BadNotation, BadWord, SizeMismatch }
+import permutations { between, identity, parse, parse_named }
 import ./helpers { shuffled }
 
 const columns: List<Text> = ["id", "name", "city"]
@@ -58,4 +59,61 @@ test "a refused name's message gives its position" {
   expect "{BadName.not_a_word(1)}"
     == "the name of position 1 is empty, or has a blank, a comma or a parenthesis"
   expect "{BadName.not_unique(2)}" == "position 2 has the same name as another"
+}
+
+test "each word is read as the position that has that name" {
+  expect parse_named(columns, "(city id name)") == between(columns, ["city", "id", "name"])
+  expect parse_named(columns, "(city id name)") == parse(3, "(0 1 2)")
+  expect parse_named(pins, "(RX-, TX-) (p4) () (RX+,TX+)") == parse(8, "(0 2)(1 5)")
+  expect parse_named(from_one, "(1 2 3 4)") == parse(4, "(0 1 2 3)")
+  expect parse_named(cards, "(K♥ A♠)") == parse(3, "(0 1)")
+}
+
+test "no cycles at all are the identity on the names" {
+  text = each("()", "", " \t\r\n")
+  expect parse_named(["a", "b"], text) == identity(2)
+  expect parse_named([], text) == identity(0)
+}
+
+test "a word has to match a name exactly" {
+  expect parse_named(columns, "(ID name)") fails :unknown("ID")
+  expect parse_named(columns, "(nam id)") fails :unknown("nam")
+  expect parse_named(columns, "(id\u{a0}name)") fails :unknown("id\u{a0}name")
+  expect parse_named(["\u{e9}"], "(e\u{301})") fails :unknown("e\u{301}")
+}
+
+test "a number is just another word" {
+  expect parse_named(from_one, "(0 1)") fails :unknown("0")
+  expect parse_named(from_one, "(01 2)") fails :unknown("01")
+  expect parse_named(columns, "(0 1)") fails :unknown("0")
+  expect parse_named(["-1", "99999999999999999999"], "(99999999999999999999 -1)")
+    == parse(2, "(0 1)")
+}
+
+test "the first word in the text that's unknown or used twice is refused" {
+  expect parse_named(columns, "(id name)(name town)") fails :used_twice("name")
+  expect parse_named(columns, "(town name)(name id)") fails :unknown("town")
+  expect parse_named(columns, "(town town)") fails :unknown("town")
+  expect parse_named(columns, "(id name name id)") fails :used_twice("name")
+  expect parse_named(columns, "(id)(id)") fails :used_twice("id")
+}
+
+test "malformed text is refused at its byte, before any fault in a word" {
+  expect parse_named(columns, "(id town") fails BadNotation { at: 8 }
+  expect parse_named(columns, "id name") fails BadNotation { at: 0 }
+  expect parse_named(columns, "(id id),(city)") fails BadNotation { at: 7 }
+  expect parse_named(columns, "(town(id))") fails BadNotation { at: 5 }
+  expect parse_named(cards, "(A♠ K♥))") fails BadNotation { at: 11 }
+}
+
+test "an odd name only matters to a text that uses it" {
+  names: List<Text> = ["GND", "TX", "GND", "RX", "", "TX RX"]
+  expect parse_named(names, "(TX RX)") == parse(6, "(1 3)")
+  expect parse_named(names, "(TX GND)") fails :ambiguous("GND")
+}
+
+test "a refused word's message gives the word" {
+  expect "{BadWord.unknown("town")}" == `"town" isn't one of the names`
+  expect "{BadWord.used_twice("name")}" == `"name" is used twice`
+  expect "{BadWord.ambiguous("GND")}" == `"GND" is the name of more than one position`
 }
