@@ -1,4 +1,4 @@
-// Asks about repeats and moves at the sizes that README.md gives times for, and prints those times.
+// Prints the times of repeats, moves and names, at the sizes that README.md gives times for.
 // It fails if an answer is wrong, or takes far longer than it should.
 import big
 import permutations { MoveSet, Permutation }
@@ -15,10 +15,7 @@ Failed is Shown {
   fn text(self) -> Text { "{@question}: {@problem}" }
 }
 
-fn check(
-  question: Str,
-  is_right: fn() -> Bool fails permutations.SizeMismatch | permutations.BadPosition,
-) {
+fn check<E>(question: Str, is_right: fn() -> Bool fails E) {
   start = Clock.monotonic()
   if not is_right() { fail Failed { question, problem: "the answer is wrong" } }
   time = Clock.monotonic() - start
@@ -106,9 +103,31 @@ fn check_ways() {
   })
 }
 
+fn check_names() {
+  names = List.filled_by(million, i => "c{i}")
+  turn = permutations.from_destinations(List.filled_by(million, i => (i + 1) % million))
+  forward = "({names.join(" ")})"
+  backward = "({names.reversed().join(" ")})"
+  check("Writing a million names", () => turn.named_text(names) == forward)
+  check(
+    "Reading a million names",
+    () => permutations.parse_named(names, backward) == turn.inverse(),
+  )
+
+  for (kind, shuffle) in [
+    ("at random", shuffled(million, 1)),
+    ("in pairs", permutations.from_destinations(List.filled_by(million, i => i ^ 1))),
+  ] {
+    check("Writing a million names and reading them back, {kind}", () => {
+      permutations.parse_named(names, shuffle.named_text(names)) == shuffle
+    })
+  }
+}
+
 fn main() {
   check_repeats()
   check_routes()
   check_counts()
   check_ways()
+  check_names()
 }
