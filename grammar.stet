@@ -62,8 +62,14 @@ pub spec fn end_of_word(text: [u8], at: Int) -> Int {
   require 0 <= at <= text.size
   decreases text.size - at
   claim at <= result <= text.size
+  claim result == text.size or not is_word_byte(text[result])
 
   if at < text.size and is_word_byte(text[at]) { end_of_word(text, at + 1) } else { at }
+}
+
+// The word that starts at this byte.
+pub spec fn word_at(text: [u8], start: Int) -> [u8] {
+  if 0 <= start <= text.size { text[start..end_of_word(text, start)] } else { [] }
 }
 
 // How some cycles are printed.

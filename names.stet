@@ -52,35 +52,139 @@ pub fn Permutation.named_text(self, names: [Text]) -> Text fails SizeMismatch | 
 // Reads cycle notation whose words are these names. The permutation has a position for each name.
 // A name that the text doesn't use may be anything.
 pub fn parse_named(names: [Text], text: Str) -> Permutation fails BadNotation | BadWord {
-  written = read_cycles(text.bytes, :words)
-  bearers = bearers_by_name(names)
-  var cycles = List<List<Int>>(), is_used = List.filled(names.size, false)
-  for starts in written {
-    var cycle = List<Int>()
-    for start in starts {
-      word = text[start..word_end(text.bytes, start)]
-      position = match bearers.get(word) {
-        some(:one(only)) => only
-        some(:several) => fail BadWord.ambiguous(word)
-        none => fail BadWord.unknown(word)
-      }
-
-      if is_used[position] { fail BadWord.used_twice(word) }
-      is_used[position] = true
-      cycle.push(position)
+  claim if cycles_written(text.bytes, 0, :words) returns written {
+    cycles = written.map(starts => positions_named(names, text.bytes, starts))
+    if are_separate(cycles, names.size) {
+      succeeds and result.size() == names.size and is_made_of(result.destinations, cycles)
+    } else {
+      fails BadWord(bad) and bad.is_first_in(names, text.bytes, written.flat_map(starts => starts))
     }
-
-    cycles.push(cycle)
   }
 
-  from_cycles(names.size, cycles) catch _ { panic("each word had a position of its own") }
+  claim if cycles_written(text.bytes, 0, :words) fails mistake {
+    fails BadNotation { at } and at == mistake.at
+  }
+
+  written = read_cycles(text.bytes, :words)
+  proof words_follow_delimiters(text.bytes, 0)
+  proof named_when_joined(names, text.bytes, written)
+  positions = look_up_words(names, text, written.flat_map(starts => starts))
+  var cycles = List<List<Int>>(), done = 0
+  for at, starts in written {
+    invariant done == written[..at].flat_map(earlier => earlier).size
+    invariant cycles == written[..at].map(earlier => positions_named(names, text.bytes, earlier))
+
+    proof cycle_is_in_joined(written, at)
+    cycles.push(positions[done..done + starts.size])
+    done += starts.size
+  }
+
+  from_cycles(names.size, cycles) catch _ { panic("each word has a position of its own") }
+}
+
+// Returns the position of each of the words that start at these bytes.
+fn look_up_words(names: [Text], text: Str, starts: [Int]) -> List<Int> fails BadWord {
+  proved require follow_delimiters(text.bytes, starts)
+
+  spec named = positions_named(names, text.bytes, starts)
+  claim succeeds == are_different_positions(named, names.size)
+  claim if succeeds { result == named }
+  claim if fails BadWord(bad) { bad.is_first_in(names, text.bytes, starts) }
+
+  bearers = bearers_by_name(names)
+  var positions = List<Int>(), is_used = List.filled(names.size, false)
+  for at, start in starts {
+    invariant positions == named[..at] and are_different_positions(positions, names.size)
+    invariant every other, used in is_used { used == positions.has(other) }
+
+    word = text[start..word_end(text.bytes, start)]
+    prove positions == positions_named(names, text.bytes, starts[..at])
+    proof counts_bearers(names, word.bytes)
+    position = match bearers.get(word) {
+      some(:one(only)) => only
+      some(:several) => fail BadWord.ambiguous(word)
+      none => fail BadWord.unknown(word)
+    }
+
+    if is_used[position] { fail BadWord.used_twice(word) }
+    is_used[position] = true
+    positions.push(position)
+  }
+
+  positions
 }
 
 fn bearers_by_name(names: [Text]) -> Map<Text, Bearers> {
+  claim are_bearers(result, names)
+
   var bearers = Map<Text, Bearers>()
   for position, name in names {
+    invariant are_bearers(bearers, names[..position])
+
+    proof counts_bearers(names[..position], name.bytes)
+    prove names[..position + 1] == names[..position] + [name]
     if bearers.put(name, :one(position)) is not none { bearers[name] = :several }
   }
 
   bearers
+}
+
+// Whether the map has just these names, each with the positions that have it.
+spec fn are_bearers(bearers: Map<Text, Bearers>, names: [Text]) -> Bool {
+  (every name in names { bearers.has(name) }) and every name, found in bearers {
+    match found {
+      :one(position) => is_sole_bearer(names, position, name.bytes)
+      :several => count_named(names, name.bytes) > 1
+    }
+  }
+}
+
+// Whether this position has the name, and no other does.
+pub spec fn is_sole_bearer(names: [Text], position: Int, word: [u8]) -> Bool {
+  0 <= position < names.size
+    and every other, name in names { (name.bytes == word) == (other == position) }
+}
+
+// How many positions have the name.
+pub spec fn count_named(names: [Text], word: [u8]) -> Int {
+  names.count(name => name.bytes == word)
+}
+
+// The only position that has this name, or else -1, which is out of range.
+pub spec fn position_named(names: [Text], word: [u8]) -> Int {
+  claim result == -1 or is_sole_bearer(names, result, word)
+  claim every position in 0..names.size {
+    if is_sole_bearer(names, position, word) { result == position }
+  }
+
+  first = names.find_where(name => name.bytes == word) else return -1
+  if is_sole_bearer(names, first, word) { first } else { -1 }
+}
+
+// The positions that are named by the words at these bytes.
+pub spec fn positions_named(names: [Text], text: [u8], starts: [Int]) -> [Int] {
+  starts.map(start => position_named(names, word_at(text, start)))
+}
+
+// Whether the word that's named is the first at fault, of those at these bytes, and has the fault
+// that's named.
+pub spec fn BadWord.is_first_in(self, names: [Text], text: [u8], starts: [Int]) -> Bool {
+  any at, start in starts { @is_true_after(names, text, starts[..at], start) }
+}
+
+// Whether the words at the earlier bytes have no fault, and the one at `start` has this one.
+pub spec fn BadWord.is_true_after(
+  self,
+  names: [Text],
+  text: [u8],
+  earlier: [Int],
+  start: Int,
+) -> Bool {
+  word = word_at(text, start)
+  are_different_positions(positions_named(names, text, earlier), names.size) and match self {
+    :unknown(given) => given.bytes == word and count_named(names, word) == 0
+    :ambiguous(given) => given.bytes == word and count_named(names, word) > 1
+    :used_twice(given) => given.bytes == word
+      and any other in earlier { word_at(text, other) == word }
+  }
 }

@@ -123,6 +123,12 @@ fn read_cycle(text: [u8], edit at: Size, labels: Labels) -> List<Int> fails BadN
 fn read_label(text: [u8], at: Size, labels: Labels) -> (Int, Size) fails BadNotation {
   require at <= text.size
 
+  spec written = label_written(text, at, labels)
+  claim if succeeds { written.0 == result.0 and written.1 == result.1 }
+  claim if fails BadNotation { at: wrong } {
+    wrong == at and written fails mistake and mistake.at == at
+  }
+
   match labels {
     :numbers => {
       end = text.skip(at, digits)
@@ -140,6 +146,9 @@ fn read_label(text: [u8], at: Size, labels: Labels) -> (Int, Size) fails BadNota
 // Returns where the word that starts at `at` ends, which is `at` if there's none.
 fn word_end(text: [u8], at: Size) -> Size {
   require at <= text.size
+  claim result == end_of_word(text, at)
 
-  if text[at..].find_in(delimiters) is some(length) { at + length } else { text.size }
+  end = if text[at..].find_in(delimiters) is some(length) { at + length } else { text.size }
+  proof passes_word(text, at, end)
+  end
 }
