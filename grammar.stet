@@ -84,6 +84,23 @@ pub spec fn printed_positions(positions: [Int]) -> [u8] {
   printed_positions(positions[..positions.size - 1]) + " ".bytes + signed_decimal(last)
 }
 
+// How some cycles are written with names.
+pub spec fn printed_with(names: [Text], cycles: [List<Int>]) -> [u8] {
+  cycles.flat_map(cycle => "(".bytes + printed_names(names, cycle) + ")".bytes)
+}
+
+// The positions' names, with a space between each and the next.
+pub spec fn printed_names(names: [Text], positions: [Int]) -> [u8] {
+  last = positions.last() else return []
+  name = if 0 <= last < names.size { names[last].bytes } else { [] }
+  if positions.size == 1 { return name }
+  printed_names(names, positions[..positions.size - 1]) + " ".bytes + name
+}
+
+pub spec fn is_word(bytes: [u8]) -> Bool {
+  bytes.size > 0 and every byte in bytes { is_word_byte(byte) }
+}
+
 pub spec fn is_word_byte(byte: u8) -> Bool { not (is_blank_byte(byte) or byte is ',' | '(' | ')') }
 
 pub spec fn is_blank_byte(byte: u8) -> Bool { byte is ' ' | '\t' | '\r' | '\n' }

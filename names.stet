@@ -36,9 +36,35 @@ type Bearers = one(Int) | several
 // moves needs a name that's one word and is its alone, or the text wouldn't read back as this
 // permutation. The other names aren't written, and may be anything.
 pub fn Permutation.named_text(self, names: [Text]) -> Text fails SizeMismatch | BadName {
+  claim succeeds
+    == (names.size == @size()
+      and every position, to in @destinations { to == position or can_be_written(names, position) })
+  claim if succeeds {
+    result.bytes == if @cycles().is_empty() { "()".bytes } else { printed_with(names, @cycles()) }
+  }
+
+  claim if succeeds {
+    cycles_written(result.bytes, 0, :words) returns written
+      and are_separate(cycles_named(names, result.bytes, written), @size())
+      and is_made_of(@destinations, cycles_named(names, result.bytes, written))
+  }
+
+  claim if names.size != @size() {
+    fails SizeMismatch { expected, found } and expected == @size() and found == names.size
+  }
+
+  claim if names.size == @size() and fails {
+    fails BadName(bad) and bad.is_true_of(names, @destinations)
+  }
+
   @check_size(names.size)
   bearers = bearers_by_name(names)
   for position, name in names {
+    invariant every earlier in 0..position {
+      @destinations[earlier] == earlier or can_be_written(names, earlier)
+    }
+
+    proof counts_bearers(names, name.bytes)
     if @destinations[position] == position { continue }
     if name.is_empty() or name.bytes.find_in(delimiters) is not none { fail :not_a_word(position) }
     if bearers.get(name) is some(:several) { fail :not_unique(position) }
@@ -46,14 +72,28 @@ pub fn Permutation.named_text(self, names: [Text]) -> Text fails SizeMismatch | 
 
   cycles = @cycles()
   if cycles.is_empty() { return "()" }
-  cycles.map(cycle => "({cycle.map(position => names[position]).join(" ")})").join("")
+  var text = ""
+  for cycle in cycles {
+    spec before = text.bytes
+    for i, position in cycle {
+      invariant text.bytes
+        == if i == 0 { before } else { before + "(".bytes + printed_names(names, cycle[..i]) }
+
+      text.add("{if i == 0 { "(" } else { " " }}{names[position]}")
+    }
+
+    text.add(")")
+  }
+
+  proof named_cycles_read_back(names, text.bytes, 0, cycles)
+  text
 }
 
 // Reads cycle notation whose words are these names. The permutation has a position for each name.
 // A name that the text doesn't use may be anything.
 pub fn parse_named(names: [Text], text: Str) -> Permutation fails BadNotation | BadWord {
   claim if cycles_written(text.bytes, 0, :words) returns written {
-    cycles = written.map(starts => positions_named(names, text.bytes, starts))
+    cycles = cycles_named(names, text.bytes, written)
     if are_separate(cycles, names.size) {
       succeeds and result.size() == names.size and is_made_of(result.destinations, cycles)
     } else {
@@ -72,7 +112,7 @@ pub fn parse_named(names: [Text], text: Str) -> Permutation fails BadNotation | 
   var cycles = List<List<Int>>(), done = 0
   for at, starts in written {
     invariant done == written[..at].flat_map(earlier => earlier).size
-    invariant cycles == written[..at].map(earlier => positions_named(names, text.bytes, earlier))
+    invariant cycles == cycles_named(names, text.bytes, written[..at])
 
     proof cycle_is_in_joined(written, at)
     cycles.push(positions[done..done + starts.size])
@@ -164,6 +204,29 @@ pub spec fn position_named(names: [Text], word: [u8]) -> Int {
 // The positions that are named by the words at these bytes.
 pub spec fn positions_named(names: [Text], text: [u8], starts: [Int]) -> [Int] {
   starts.map(start => position_named(names, word_at(text, start)))
+}
+
+pub spec fn cycles_named(names: [Text], text: [u8], written: [List<Int>]) -> [List<Int>] {
+  written.map(starts => positions_named(names, text, starts))
+}
+
+// Whether a position's name is a word that stands for it alone.
+pub spec fn can_be_written(names: [Text], position: Int) -> Bool {
+  0 <= position < names.size
+    and is_word(names[position].bytes)
+    and is_sole_bearer(names, position, names[position].bytes)
+}
+
+// Whether the position that's named moves, and its name has the fault that's named.
+pub spec fn BadName.is_true_of(self, names: [Text], destinations: [Int]) -> Bool {
+  position = match self {
+    :not_a_word(at) | :not_unique(at) => at
+  }
+
+  0 <= position < names.size and destinations.get(position) != position and match self {
+    :not_a_word(_) => not is_word(names[position].bytes)
+    :not_unique(_) => count_named(names, names[position].bytes) > 1
+  }
 }
 
 // Whether the word that's named is the first at fault, of those at these bytes, and has the fault

@@ -44,6 +44,13 @@ pub proof fn notation_rebuilds(shuffle: Permutation) {
   claim permutations.parse(shuffle.size(), "{shuffle}") == shuffle
 }
 
+// What's written with names is read back, with the same names, as that permutation.
+pub proof fn named_notation_rebuilds(shuffle: Permutation, names: List<Text>) {
+  claim if shuffle.named_text(names) returns text {
+    permutations.parse_named(names, text) == shuffle
+  }
+}
+
 // No repeats change nothing, and each further one applies the permutation once more.
 pub proof fn powers_count_up(shuffle: Permutation, times: Int) {
   require 0 <= times < Int.max_value()
@@ -158,6 +165,15 @@ pub fn parsing_finishes(size: Size, text: Str) {
   claim terminates
 
   _ = permutations.parse(size, text) catch _ { return }
+}
+
+// Any names, with any permutation or text, get an answer or a refusal.
+pub fn naming_finishes(shuffle: Permutation, names: List<Text>, text: Str) {
+  claim never panics
+  claim terminates
+
+  _ = shuffle.named_text(names) catch _ {}
+  _ = permutations.parse_named(names, text) catch _ {}
 }
 
 // Each way to describe a permutation gives an answer, which the laws above take for granted.

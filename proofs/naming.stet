@@ -37,7 +37,7 @@ spec fn follow_delimiters(text: [u8], starts: [Int]) -> Bool {
 
 // Looking up all the words as one list is enough to show that their cycles are separate.
 proof fn named_when_joined(names: [Text], text: [u8], written: [List<Int>]) {
-  spec cycles = written.map(starts => positions_named(names, text, starts))
+  spec cycles = cycles_named(names, text, written)
   spec joined = positions_named(names, text, written.flat_map(starts => starts))
   claim cycles.flat_map(cycle => cycle) == joined
   claim are_different_positions(joined, names.size) == are_separate(cycles, names.size)
@@ -63,4 +63,56 @@ proof fn counts_bearers(names: [Text], word: [u8]) {
   claim (count_named(names, word) == 1) == (position_named(names, word) >= 0)
 
   if names.size > 0 { counts_bearers(names[..names.size - 1], word) }
+}
+
+// The grammar reads what's written with names as the cycles that it was written from.
+proof fn named_cycles_read_back(names: [Text], text: [u8], at: Int, cycles: [List<Int>]) {
+  require 0 <= at <= text.size, text[at..] == printed_with(names, cycles)
+  require every cycle in cycles {
+    every position in cycle { can_be_written(names, position) }
+  }
+
+  decreases cycles.size
+  claim cycles_written(text, at, :words) returns written
+    and cycles_named(names, text, written) == cycles
+
+  if cycles.first() is some(cycle) {
+    end = at + 1 + printed_names(names, cycle).size
+    prove cycles == [cycle] + cycles[1..]
+    names_read_back(names, text, at + 1, end, cycle)
+    named_cycles_read_back(names, text, end + 1, cycles[1..])
+  }
+}
+
+proof fn names_read_back(names: [Text], text: [u8], from: Int, to: Int, positions: [Int]) {
+  require 0 <= from <= to < text.size, text[from..to] == printed_names(names, positions)
+  require text[to] is ' ' | ')', rest_of_cycle(text, to, :words) succeeds
+  require every position in positions { can_be_written(names, position) }
+  decreases positions.size
+
+  spec rest = rest_of_cycle(text, to, :words)
+  claim rest_of_cycle(text, from, :words) returns whole
+    and whole.1 == rest.1
+    and positions_named(names, text, whole.0) == positions + positions_named(names, text, rest.0)
+
+  if positions.last() is some(last) {
+    start = to - names[last].size
+    name_reads_back(names, text, start, to, last)
+    if positions.size > 1 {
+      names_read_back(names, text, from, start - 1, positions[..positions.size - 1])
+    }
+  }
+}
+
+proof fn name_reads_back(names: [Text], text: [u8], from: Int, to: Int, position: Int) {
+  require can_be_written(names, position)
+  require 0 <= from <= to < text.size, text[from..to] == names[position].bytes
+  require text[to] is ' ' | ')', rest_of_cycle(text, to, :words) succeeds
+
+  spec rest = rest_of_cycle(text, to, :words)
+  claim rest_of_cycle(text, from, :words) == ([from] + rest.0, rest.1)
+  claim position_named(names, word_at(text, from)) == position
+
+  prove every at in from..to { text[at] == names[position].bytes[at - from] }
+  passes_word(text, from, to)
 }
