@@ -49,6 +49,10 @@ pub fn Permutation.named_text(self, names: [Text]) -> Text fails SizeMismatch | 
       and is_made_of(@destinations, cycles_named(names, result.bytes, written))
   }
 
+  claim if names.size == @size() and are_numerals(names) {
+    succeeds and (@cycles().is_empty() or result.bytes == printed_cycles(@cycles()))
+  }
+
   claim if names.size != @size() {
     fails SizeMismatch { expected, found } and expected == @size() and found == names.size
   }
@@ -58,6 +62,7 @@ pub fn Permutation.named_text(self, names: [Text]) -> Text fails SizeMismatch | 
   }
 
   @check_size(names.size)
+  proof numerals_can_be_written(names)
   bearers = bearers_by_name(names)
   for position, name in names {
     invariant every earlier in 0..position {
@@ -86,6 +91,7 @@ pub fn Permutation.named_text(self, names: [Text]) -> Text fails SizeMismatch | 
   }
 
   proof named_cycles_read_back(names, text.bytes, 0, cycles)
+  proof numerals_print_as_cycles(names, cycles)
   text
 }
 
@@ -215,6 +221,11 @@ pub spec fn can_be_written(names: [Text], position: Int) -> Bool {
   0 <= position < names.size
     and is_word(names[position].bytes)
     and is_sole_bearer(names, position, names[position].bytes)
+}
+
+// Whether the names are "0", "1", "2" and so on.
+pub spec fn are_numerals(names: [Text]) -> Bool {
+  every position, name in names { name.bytes == signed_decimal(position) }
 }
 
 // Whether the position that's named moves, and its name has the fault that's named.

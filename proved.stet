@@ -51,6 +51,12 @@ pub proof fn named_notation_rebuilds(shuffle: Permutation, names: List<Text>) {
   }
 }
 
+// With the names "0", "1", "2" and so on, the text is the one that's printed without names.
+pub proof fn numerals_change_nothing(shuffle: Permutation, names: List<Text>) {
+  require names.size == shuffle.size(), every position, name in names { name == "{position}" }
+  claim shuffle.named_text(names) == "{shuffle}"
+}
+
 // No repeats change nothing, and each further one applies the permutation once more.
 pub proof fn powers_count_up(shuffle: Permutation, times: Int) {
   require 0 <= times < Int.max_value()

@@ -116,3 +116,39 @@ proof fn name_reads_back(names: [Text], text: [u8], from: Int, to: Int, position
   prove every at in from..to { text[at] == names[position].bytes[at - from] }
   passes_word(text, from, to)
 }
+
+// Each numeral is one word, and no two are the same, since each parses as its own number.
+proof fn numerals_can_be_written(names: [Text]) {
+  claim if are_numerals(names) {
+    every position in 0..names.size { can_be_written(names, position) }
+  }
+
+  if are_numerals(names) {
+    prove every position, name in names { parsed_int(name.bytes) == position }
+    prove every position, name in names { name.bytes == decimal(position) and is_word(name.bytes) }
+  }
+}
+
+proof fn numerals_print_as_cycles(names: [Text], cycles: [List<Int>]) {
+  require every cycle in cycles {
+    every position in cycle { 0 <= position < names.size }
+  }
+
+  decreases cycles.size
+  claim if are_numerals(names) { printed_with(names, cycles) == printed_cycles(cycles) }
+
+  if are_numerals(names) and cycles.last() is some(last) {
+    numerals_print_as_positions(names, last)
+    numerals_print_as_cycles(names, cycles[..cycles.size - 1])
+  }
+}
+
+proof fn numerals_print_as_positions(names: [Text], positions: [Int]) {
+  require are_numerals(names), every position in positions { 0 <= position < names.size }
+  decreases positions.size
+  claim printed_names(names, positions) == printed_positions(positions)
+
+  if positions.size > 0 {
+    numerals_print_as_positions(names, positions[..positions.size - 1])
+  }
+}
