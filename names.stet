@@ -62,14 +62,12 @@ pub fn Permutation.named_text(self, names: [Text]) -> Text fails SizeMismatch | 
   }
 
   @check_size(names.size)
-  proof numerals_can_be_written(names)
   bearers = bearers_by_name(names)
   for position, name in names {
     invariant every earlier in 0..position {
       @destinations[earlier] == earlier or can_be_written(names, earlier)
     }
 
-    proof counts_bearers(names, name.bytes)
     if @destinations[position] == position { continue }
     if name.is_empty() or name.bytes.find_in(delimiters) is not none { fail :not_a_word(position) }
     if bearers.get(name) is some(:several) { fail :not_unique(position) }
@@ -212,6 +210,7 @@ pub spec fn positions_named(names: [Text], text: [u8], starts: [Int]) -> [Int] {
   starts.map(start => position_named(names, word_at(text, start)))
 }
 
+// The same, for each cycle.
 pub spec fn cycles_named(names: [Text], text: [u8], written: [List<Int>]) -> [List<Int>] {
   written.map(starts => positions_named(names, text, starts))
 }

@@ -148,7 +148,5 @@ fn word_end(text: [u8], at: Size) -> Size {
   require at <= text.size
   claim result == end_of_word(text, at)
 
-  end = if text[at..].find_in(delimiters) is some(length) { at + length } else { text.size }
-  proof passes_word(text, at, end)
-  end
+  if text[at..].find_in(delimiters) is some(length) { at + length } else { text.size }
 }

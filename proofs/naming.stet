@@ -46,6 +46,7 @@ proof fn named_when_joined(names: [Text], text: [u8], written: [List<Int>]) {
   if written.size > 0 { named_when_joined(names, text, written[..written.size - 1]) }
 }
 
+// In the joined list, each cycle comes just after all those before it.
 proof fn cycle_is_in_joined(cycles: [List<Int>], at: Int) {
   require 0 <= at < cycles.size
 
@@ -53,8 +54,6 @@ proof fn cycle_is_in_joined(cycles: [List<Int>], at: Int) {
   spec start = cycles[..at].flat_map(cycle => cycle).size
   claim start + cycles[at].size <= joined.size
     and joined[start..start + cycles[at].size] == cycles[at]
-
-  prove cycles == cycles[..at] + [cycles[at]] + cycles[at + 1..]
 }
 
 // A name has a position of its own exactly when it's in the list once.
@@ -114,21 +113,9 @@ proof fn name_reads_back(names: [Text], text: [u8], from: Int, to: Int, position
   claim position_named(names, word_at(text, from)) == position
 
   prove every at in from..to { text[at] == names[position].bytes[at - from] }
-  passes_word(text, from, to)
 }
 
-// Each numeral is one word, and no two are the same, since each parses as its own number.
-proof fn numerals_can_be_written(names: [Text]) {
-  claim if are_numerals(names) {
-    every position in 0..names.size { can_be_written(names, position) }
-  }
-
-  if are_numerals(names) {
-    prove every position, name in names { parsed_int(name.bytes) == position }
-    prove every position, name in names { name.bytes == decimal(position) and is_word(name.bytes) }
-  }
-}
-
+// Names that count from 0 are written just as the positions are printed.
 proof fn numerals_print_as_cycles(names: [Text], cycles: [List<Int>]) {
   require every cycle in cycles {
     every position in cycle { 0 <= position < names.size }

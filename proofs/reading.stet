@@ -40,15 +40,6 @@ proof fn passes_digits(text: [u8], from: Int, to: Int) {
   if from < to { passes_digits(text, from + 1, to) }
 }
 
-proof fn passes_word(text: [u8], from: Int, to: Int) {
-  require 0 <= from <= to <= text.size, every at in from..to { is_word_byte(text[at]) }
-  require to == text.size or not is_word_byte(text[to])
-  decreases to - from
-  claim end_of_word(text, from) == to
-
-  if from < to { passes_word(text, from + 1, to) }
-}
-
 // The grammar reads what's printed as the cycles that it was printed from.
 proof fn cycles_read_back(text: [u8], at: Int, cycles: [List<Int>]) {
   require 0 <= at <= text.size, text[at..] == printed_cycles(cycles)
