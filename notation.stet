@@ -62,7 +62,8 @@ pub fn parse(size: Size, text: Str) -> Permutation fails BadNotation | BadPositi
 }
 
 // Reads all the cycles. A number is given as its value, and a word as the byte where it starts.
-fn read_cycles(text: [u8], labels: Labels) -> List<List<Int>> fails BadNotation {
+// The readers are inline so that `parse` doesn't test the kind of label at every number.
+inline fn read_cycles(text: [u8], labels: Labels) -> List<List<Int>> fails BadNotation {
   spec whole = cycles_written(text, 0, labels)
   claim if succeeds { whole == result }
   claim if fails BadNotation { at: wrong } { whole fails mistake and mistake.at == wrong }
@@ -86,7 +87,7 @@ fn read_cycles(text: [u8], labels: Labels) -> List<List<Int>> fails BadNotation 
 }
 
 // Reads the cycle that starts at `at`, and moves `at` past it.
-fn read_cycle(text: [u8], edit at: Size, labels: Labels) -> List<Int> fails BadNotation {
+inline fn read_cycle(text: [u8], edit at: Size, labels: Labels) -> List<Int> fails BadNotation {
   require at < text.size
   claim if succeeds { old at < at <= text.size }
 
@@ -120,7 +121,7 @@ fn read_cycle(text: [u8], edit at: Size, labels: Labels) -> List<Int> fails BadN
 }
 
 // Reads the number or the word that starts at `at`, and returns it with where it ends.
-fn read_label(text: [u8], at: Size, labels: Labels) -> (Int, Size) fails BadNotation {
+inline fn read_label(text: [u8], at: Size, labels: Labels) -> (Int, Size) fails BadNotation {
   require at <= text.size
 
   spec written = label_written(text, at, labels)
