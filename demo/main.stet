@@ -57,6 +57,17 @@ fn rewire_cable() {
     "A crossover cable takes the swaps {crossover.swaps()}, so it's {crossover.parity()}."
   )
 
+  pins: List<Text> = ["TX+", "TX-", "RX+", "p4", "p5", "RX-", "p7", "p8"]
+  Console.print("By the names of its pins, it's {crossover.named_text(pins)}.")
+  for text in ["(TX+ TX-)", "(tx+ tx-)"] {
+    fault = permutations.parse_named(pins, text) catch refusal {
+      Console.print("The wiring fault {text} is refused: {refusal}.")
+      continue
+    }
+
+    Console.print("The wiring fault {text} makes it {crossover.then(fault).named_text(pins)}.")
+  }
+
   wanted = permutations.parse(8, "(0 1)(2 3)")
   if crossover.relabeling_to(wanted) is some(labels) {
     Console.print("Renumbering its pins by {labels} makes it {crossover.relabeled(labels)}.")

@@ -18,6 +18,9 @@ test "the demo prints what it should" {
     The swap (0 51) takes more than 30 riffles.
     The swap (0 1) can't be made by riffles.
     A crossover cable takes the swaps [(0, 2), (1, 5)], so it's even.
+    By the names of its pins, it's (TX+ RX+)(TX- RX-).
+    The wiring fault (TX+ TX-) makes it (TX+ RX+ TX- RX-).
+    The wiring fault (tx+ tx-) is refused: "tx+" isn't one of the names.
     Renumbering its pins by (1 2)(3 4 5) makes it (0 1)(2 3).
 
     """
