@@ -24,7 +24,7 @@ fn main() {
 demo/main.stet is a longer example, with columns, cards and wires. Build it with `stet build demo/main.stet -o tmp/demo`.
 
 ## Conventions
-- Positions count from 0, in cycle notation too. `(0 1 2)` moves the item at 0 to 1, the one at 1 to 2, and the one at 2 to 0.
+- Positions count from 0, in cycle notation too, unless you give them [names](#names). `(0 1 2)` moves the item at 0 to 1, the one at 1 to 2, and the one at 2 to 0.
 - `a.then(b)` applies `a` first. Swaps are made from first to last.
 - A permutation has a size. Using it with a list or a permutation of another size fails with `SizeMismatch`.
 - A size is trusted. One that's too large for memory stops the program, so limit any size that comes from outside before you pass it.
@@ -39,6 +39,7 @@ demo/main.stet is a longer example, with columns, cards and wires. Build it with
 | `from_sources([2, 0, 1])` | Where each item comes from. Here item 2 comes first. | `BadPosition` |
 | `from_cycles(size, [[0, 1], [2, 4, 3]])` | Cycles that don't overlap. | `BadPosition` |
 | `parse(size, "(0 1)(2 4 3)")` | The same, as text. Commas are allowed, but only inside the parentheses. | `BadNotation`, `BadPosition` |
+| `parse_named(names, "(id city)")` | The same, with [names](#names) in place of the numbers. | `BadNotation`, `BadWord` |
 | `from_swaps(size, [(0, 1), (1, 2)])` | Swaps, which may overlap. | `BadPosition` |
 | `between(before, after)` | Two arrangements of the same distinct items. | `SizeMismatch`, `BadArrangement` |
 
@@ -52,11 +53,44 @@ demo/main.stet is a longer example, with columns, cards and wires. Build it with
 | `p.order()` | The fewest repeats that bring every item back, as a `big.Integer`. |
 | `p.swaps()`, `p.parity()` | The fewest swaps that make `p`, and whether their number is `:even` or `:odd`. |
 | `p.cycles()` | The cycles of the positions that move. |
+| `p.named_text(names)` | Its cycle notation, with [names](#names) in place of the numbers. It can fail with `SizeMismatch` or `BadName`. |
 | `p.cycle_of(position)` | The cycle that starts there. It panics if the position is out of range. |
 | `p.cycle_lengths()` | The lengths, longest first, with a 1 for each position that doesn't move. |
 | `p.relabeled(labels)` | `p` with each position in its cycles renamed by `labels`. |
 | `p.relabeling_to(q)` | Labels that turn `p` into `q`, or none if their cycle lengths differ. |
 | `p.size()`, `p.destinations`, `p.sources()` | Its size, and its positions in either form. |
+
+## Names
+To write or read cycle notation with your own names, pass a list with one for each position, beginning with position 0. A permutation doesn't keep them.
+
+```stet
+import local/permutations
+
+fn main() {
+  pins: List<Text> = ["TX+", "TX-", "RX+", "p4", "p5", "RX-", "p7", "p8"]
+  crossover = permutations.parse_named(pins, "(RX-, TX-) (RX+, TX+)")
+  Console.print("{crossover}")  // (0 2)(1 5)
+  Console.print(crossover.named_text(pins))  // (TX+ RX+)(TX- RX-)
+
+  from_one: List<Text> = ["1", "2", "3", "4"]
+  turn = permutations.parse_named(from_one, "(1 2 3 4)")
+  Console.print(turn.power(2).named_text(from_one))  // (1 3)(2 4)
+}
+```
+
+- Cycles start and are ordered by position, and not by name.
+- A word is any run of characters other than parentheses, commas and blanks (space, tab, CR and LF). It has to match a name exactly, so `ID` isn't `id`, and `01` isn't `1`.
+- **There's no quoting.** A name such as `first name`, an empty one, or one that two positions share wouldn't read back, so `named_text` refuses it if its position moves. It does no harm anywhere else in the list. To move such a column, pass a name like `first_name` instead.
+
+| Failure | When |
+|-|-|
+| `BadWord.unknown(word)` | A word of the text isn't one of the names. |
+| `BadWord.used_twice(word)` | The text has already used that name. |
+| `BadWord.ambiguous(word)` | A word of the text is the name of more than one position. |
+| `BadName.not_a_word(position)` | A position moves, and its name is empty or has a blank, a comma or a parenthesis. |
+| `BadName.not_unique(position)` | A position moves, and another has the same name. |
+
+Reading refuses `BadNotation` before any word, and then the first word at fault. Writing refuses a `SizeMismatch` before any name, and then the lowest position at fault.
 
 ## Sets of moves
 A `MoveSet` has some permutations of one size, numbered from 0 in the order given. Any move may be made any number of times, in any order. Undoing one isn't a move, unless you list its inverse too. A *way* is a list of move numbers.
@@ -105,6 +139,8 @@ It's an `Int?`, and is none if the exponent is 0 or that divisor is too large fo
 ## Time and memory
 For the calls on a permutation, time and memory grow in proportion to the size. A power or a root of ten million randomly shuffled items takes about two seconds. The exponent is divided for each different cycle length, and not for each item, so thousands of digits add hardly anything. A million digits added about a second for ten million items with 4,472 different lengths.
 
+Writing or reading a million names takes 0.2 to 0.5 s. Each call goes through all the names, however few of them the text has.
+
 These times include making the set, and were measured on one core. test/full_size.stet prints most of them.
 
 | Question | Time |
@@ -140,6 +176,9 @@ The search keeps what every way of up to half the length makes, and stops as soo
 - `cycle_lengths` has one entry for each cycle, longest first.
 - `parse` accepts exactly the text that grammar.stet describes, if `from_cycles` would accept its cycles, and follows them in the same way. Other text is refused at the byte where that grammar stops.
 - A permutation prints as its cycles, and that text parses as the same permutation.
+- `named_text` gives the permutation's cycles with each position's name in place of its number, and `parse_named` reads that text, with the same names, as the same permutation. It's refused exactly when the list has another size, or a position that moves has a name that isn't a word or isn't its alone.
+- With the names `0`, `1`, `2` and so on, `named_text` gives exactly the text that the permutation prints as.
+- `parse_named` accepts exactly the text that grammar.stet describes, if each word is the name of just one position and none is used twice, and follows its cycles as written. Malformed text is refused at the byte where that grammar stops, whatever its words. Otherwise a `BadWord` has the first word at fault, and says truly what's wrong with it.
 - A relabeling that's returned turns the one permutation into the other, and none is returned only if there isn't one. Two permutations of the same size have one exactly when their `cycle_lengths` are equal.
 - The repeats that are returned make the target, and no fewer would. None is returned only if no number from 0 up would do.
 - A set is made exactly when its moves all have its size, and keeps them as given, whatever it's asked. `play` accepts exactly the numbers of its moves, and makes those moves from first to last.
@@ -147,7 +186,7 @@ The search keeps what every way of up to half the length makes, and stops as soo
 - A way that's found makes the target and is within the limit. No way is shorter, and none as short comes before it in dictionary order. A target that's too far can be made, but by no way within the limit, and one that's out of reach is made by no way at all.
 - A route brings the item there, and no shorter way does, nor one as short that comes before it. None is returned only if no way would do. It's refused exactly when a position is out of range.
 - `repeats_to`, `can_reach` and `shortest_way` are refused exactly when the target has another size.
-- A `BadPosition` or a `BadArrangement` names a position that has that fault, a `BadMove` names a number of the way that isn't a move's, and a `SizeMismatch` has the two sizes.
+- A `BadPosition`, a `BadArrangement` or a `BadName` names a position that has that fault, a `BadMove` names a number of the way that isn't a move's, and a `SizeMismatch` has the two sizes.
 - No index or sum in the package goes out of range, apart from a bad position given to `cycle_of`.
 - With that exception and a negative limit, printing and every call in the tables above finish without a panic, given enough memory and stack.
 
@@ -156,17 +195,17 @@ proved.stet states the laws about several calls, and proofs/ has the lemmas.
 ## Where the proofs stop
 - `apply` and `between` are generic, and the laws about them are proved for lists of Text. The tests also try other types, such as floats and records.
 - The proofs rely on the claims of `big` and of Stet's standard library.
-- grammar.stet is taken as the meaning of cycle notation. The tests compare `parse` with a second reader too.
+- grammar.stet is taken as the meaning of cycle notation. The tests compare `parse` and `parse_named` with second readers too.
 - Nothing is proved about time or memory.
 
 ## What's checked as it runs
 `cycle_of` panics if its position is out of range, and `shortest_way` if its limit is negative. No rule above depends on a call checking its own answer. `repeats_to` does compare one power with the target, but it's proved that no other power could match.
 
 ## What's only tested
-- Each failure's message, and which fault is named when there are several.
+- Each failure's message, and which fault is named when there are several, except by `parse_named`.
 - Which root or relabeling is chosen when several would do.
 - That permutations work as keys.
 - That each call is quick on 200,000 items, and that powers, roots and refusals still are with an exponent of over a million digits. The times above were measured by hand.
-- That repeats, routes, counts, reach and shortest ways are quick at the sizes in test/full_size.stet, and that a generous limit doesn't slow down a short way or a target that's out of reach.
+- That names, repeats, routes, counts, reach and shortest ways are quick at the sizes in test/full_size.stet, and that a generous limit doesn't slow down a short way or a target that's out of reach.
 
-The tests also compare with slow models on every permutation of up to five or six items, and use random ones of up to 255. Repeats are compared for every shuffle and target of up to five items, and counts, reach, ways and routes for random sets of up to three moves on up to five. `parse` is given every text of up to six characters from a set of seven, as well as random and damaged text.
+The tests also compare with slow models on every permutation of up to five or six items, and use random ones of up to 255. Repeats are compared for every shuffle and target of up to five items, and counts, reach, ways and routes for random sets of up to three moves on up to five. `parse` is given every text of up to six characters from a set of seven, and `parse_named` every text of up to seven from a set of six, as well as random and damaged text. Every permutation of up to four items is written with every list from a set of seven names, some of which can't be written.
