@@ -139,7 +139,7 @@ It's an `Int?`, and is none if the exponent is 0 or that divisor is too large fo
 ## Time and memory
 For the calls on a permutation, time and memory grow in proportion to the size. A power or a root of ten million randomly shuffled items takes about two seconds. The exponent is divided for each different cycle length, and not for each item, so thousands of digits add hardly anything. A million digits added about a second for ten million items with 4,472 different lengths.
 
-Writing or reading a million names takes 0.2 to 0.5 s. Each call goes through all the names, however few of them the text has.
+Writing or reading one cycle through a million names takes about 0.3 s, and writing a random shuffle of them and reading it back takes about 0.9 s. Each call goes through all the names, however few of them the text has.
 
 These times include making the set, and were measured on one core. test/full_size.stet prints most of them.
 
