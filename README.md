@@ -161,42 +161,52 @@ Count and reach are for hundreds of items, and not for millions. They keep at le
 The search keeps what every way of up to half the length makes, and stops as soon as it has the answer. So a generous limit costs nothing extra when the way is short. For a target that's out of reach, it costs at most that first little search, however large it is.
 
 ## What's proved
+**Building and applying**
 - A permutation never loses an item or repeats one. A list of positions is accepted exactly when it has each position once.
+- `from_cycles` succeeds exactly when its positions are in range and none is given twice. Its answer moves the items round each cycle as written, and moves no others.
+- `between` succeeds exactly for two arrangements of the same distinct items, and its answer turns the first into the second.
 - Applying a permutation and then its inverse restores any list of its size, and `a.then(b)` has the effect of `a` followed by `b`.
+
+**Powers and roots**
 - A power is the same as repeating the permutation one time after another, for an exponent of any size or sign.
 - The order is the fewest repeats, above 0, that bring every item back.
+- `repeats_to` gives the fewest repeats that make the target, and gives none only if no number would.
 - A root that's returned, raised to its power, is exactly the original. A root is refused only if no permutation at all would do.
-- A `NoRoot` is true: the permutation has exactly `count` cycles of that `length`, every power with that exponent has a multiple of `multiple_of` of them, and `count` isn't one. If `multiple_of` is none, the permutation has such a cycle, and no power with that exponent has any.
-- That many would be enough: with the same exponent, a permutation that has a multiple of `multiple_of` such cycles is never refused for that length. So it has a root, unless another length rules one out.
-- `multiple_of` is the largest divisor of the exponent that's a product of factors of the length, or none exactly when there's such a divisor too large for an Int. So it depends on the length and the exponent alone.
-- `between` succeeds exactly for two arrangements of the same distinct items, and its answer turns the first into the second.
-- A permutation's swaps rebuild it, and no fewer would do. Any swaps that make it have its parity, not counting those of a position with itself.
-- `from_cycles` succeeds exactly when its positions are in range and none is given twice. Its answer moves the items round each cycle as written, and moves no others.
+- A `NoRoot` is true: the permutation has exactly `count` cycles of that `length`, and they rule the root out.
+- Its `multiple_of` follows [the rule above](#when-a-root-is-refused), and is both needed and enough. With the same exponent, cycles of that length rule out a root exactly when their count isn't a multiple of it. If it's none, any such cycle does.
+
+**Cycles, swaps and relabelings**
 - A permutation's cycles rebuild it. Each has at least two positions and starts at its lowest, and they're in order of their starts.
 - `cycle_lengths` has one entry for each cycle, longest first.
-- `parse` accepts exactly the text that grammar.stet describes, if `from_cycles` would accept its cycles, and follows them in the same way. Other text is refused at the byte where that grammar stops.
+- A permutation's swaps rebuild it, and no fewer would do. Any swaps that make it have its parity, not counting those of a position with itself.
+- A relabeling that's returned turns the one permutation into the other. You get one exactly when the two have the same `cycle_lengths`, and otherwise there isn't one.
+
+**Cycle notation and names**
 - A permutation prints as its cycles, and that text parses as the same permutation.
-- `named_text` gives the permutation's cycles with each position's name in place of its number, and `parse_named` reads that text, with the same names, as the same permutation. It's refused exactly when the list has another size, or a position that moves has a name that isn't a word or isn't its alone.
-- With the names `0`, `1`, `2` and so on, `named_text` gives exactly the text that the permutation prints as.
-- `parse_named` accepts exactly the text that grammar.stet describes, if each word is the name of just one position and none is used twice, and follows its cycles as written. Malformed text is refused at the byte where that grammar stops, whatever its words. Otherwise a `BadWord` has the first word at fault, and says truly what's wrong with it.
-- A relabeling that's returned turns the one permutation into the other, and none is returned only if there isn't one. Two permutations of the same size have one exactly when their `cycle_lengths` are equal.
-- The repeats that are returned make the target, and no fewer would. None is returned only if no number from 0 up would do.
-- A set is made exactly when its moves all have its size, and keeps them as given, whatever it's asked. `play` accepts exactly the numbers of its moves, and makes those moves from first to last.
-- The count is exactly the number of different permutations that ways of any length make, and `can_reach` is true exactly when some way makes the target. What the set remembers never changes an answer.
-- A way that's found makes the target and is within the limit. No way is shorter, and none as short comes before it in dictionary order. A target that's too far can be made, but by no way within the limit, and one that's out of reach is made by no way at all.
-- A route brings the item there, and no shorter way does, nor one as short that comes before it. None is returned only if no way would do. It's refused exactly when a position is out of range.
-- `repeats_to`, `can_reach` and `shortest_way` are refused exactly when the target has another size.
-- A `BadPosition`, a `BadArrangement` or a `BadName` names a position that has that fault, a `BadMove` names a number of the way that isn't a move's, and a `SizeMismatch` has the two sizes.
-- No index or sum in the package goes out of range, apart from a bad position given to `cycle_of`.
-- With that exception and a negative limit, printing and every call in the tables above finish without a panic, given enough memory and stack.
+- `named_text` writes those cycles with names in place of the numbers, and `parse_named` reads them back, with the same names, as the same permutation. The names `0`, `1`, `2` and so on give exactly the text that you get without names.
+- `named_text` is refused exactly when the list has another size, or a position that moves has a name that isn't one word or that another position shares.
+- `parse` and `parse_named` follow the cycles as written. They refuse malformed text, before any other fault, at the byte where it goes wrong.
+- Otherwise `parse` refuses only a position that's out of range or given twice. `parse_named` refuses only a word that isn't the name of exactly one position, or is used twice, and names the first such word.
+
+**Sets of moves**
+- A set is made exactly when its moves all have its size, and no question changes them. `play` accepts exactly the numbers of its moves, and makes those moves from first to last.
+- The count is exactly the number of different permutations that the moves can make, and `can_reach` is true exactly when they can make the target. What the set remembers never changes an answer.
+- A way that's found makes the target and is within the limit. No way is shorter, and none as short comes before it in dictionary order.
+- A target that's too far can be made, but not within the limit. One that's out of reach can't be made at all.
+- A route brings the item there, and no shorter way does, nor one as short that comes before it. You get none only if no way would do.
+
+**Refusals and panics**
+- `repeats_to`, `can_reach` and `shortest_way` are refused exactly when the target has another size, and `route` exactly when a position is out of range.
+- The position, word or move number that a failure names really has that fault, and a `SizeMismatch` has the two sizes.
+- Printing a permutation, and every call in the tables above, finish without a panic, given enough memory and stack. The exceptions are a bad position for `cycle_of`, and a negative limit.
 
 proved.stet states the laws about several calls, and proofs/ has the lemmas.
 
 ## Where the proofs stop
-- `apply` and `between` are generic, and the laws about them are proved for lists of Text. The tests also try other types, such as floats and records.
+- `apply` and `between` take lists of many types, but the rules about them are proved for lists of Text. The tests also try other types, such as floats and records.
 - The proofs rely on the claims of `big` and of Stet's standard library.
-- grammar.stet is taken as the meaning of cycle notation. The tests compare `parse` and `parse_named` with second readers too.
-- Nothing is proved about time or memory.
+- Whether text is malformed, and at which byte, is defined by grammar.stet, which the proofs take as right. The tests also compare `parse` and `parse_named` with separately written readers.
+- Nothing is proved about time or memory, so a call that's proved to finish may still take too long. REVIEWS.md has cases where `shortest_way` does.
 
 ## What's checked as it runs
 `cycle_of` panics if its position is out of range, and `shortest_way` if its limit is negative. No rule above depends on a call checking its own answer. `repeats_to` does compare one power with the target, but it's proved that no other power could match.
@@ -206,6 +216,7 @@ proved.stet states the laws about several calls, and proofs/ has the lemmas.
 - Which root or relabeling is chosen when several would do.
 - That permutations work as keys.
 - That each call is quick on 200,000 items, and that powers, roots and refusals still are with an exponent of over a million digits. The times above were measured by hand.
-- That names, repeats, routes, counts, reach and shortest ways are quick at the sizes in test/full_size.stet, and that a generous limit doesn't slow down a short way or a target that's out of reach.
+- That names, repeats, routes, counts, reach and shortest ways are quick at the sizes in test/full_size.stet.
+- That a generous limit doesn't slow down a short way or a target that's out of reach. At full size, that's tested only with the two riffles.
 
 The tests also compare with slow models on every permutation of up to five or six items, and use random ones of up to 255. Repeats are compared for every shuffle and target of up to five items, and counts, reach, ways and routes for random sets of up to three moves on up to five. `parse` is given every text of up to six characters from a set of seven, and `parse_named` every text of up to seven from a set of six, as well as random and damaged text. Every permutation of up to four items is written with every list from a set of seven names, some of which can't be written.
