@@ -1,10 +1,12 @@
 // Prints the times of repeats, moves and names, at the sizes that README.md gives times for.
-// It fails if an answer is wrong, or takes far longer than it should.
+// It fails if an answer is wrong, or takes far more time or memory than it should.
 import big
-import permutations { MoveSet, Permutation }
+import permutations { MoveSet, Permutation, ShortestWay, parse }
 import random
+import tasks
 
 const million = 1_000_000
+const billion = 1_000_000_000
 
 // This leaves room for a slow or busy machine. Work that grew too fast would take far longer still.
 const time_limit = 30s
@@ -23,6 +25,25 @@ fn check<E>(question: Str, is_right: fn() -> Bool fails E) {
   if time > time_limit { fail Failed { question, problem: "it took too long" } }
 }
 
+// Asks a copy of the set, and stops a search that takes too much time or memory.
+fn check_way(
+  name: Str,
+  set: MoveSet,
+  target: Permutation,
+  limit: Int,
+  expected: ShortestWay,
+  megabytes: Int = 100,
+) {
+  question = "{name}, with a limit of {limit.with_commas()}"
+  limits = tasks.Limits { cpu: :total(time_limit), memory: megabytes * million }
+  check(question, () => tasks.isolated(limits: limits, () => {
+    var asked = copy set
+    asked.shortest_way(target, limit) == expected
+  })) catch tasks.StopReport(report) {
+    fail Failed { question, problem: "{report.reason}" }
+  }
+}
+
 fn shuffled(size: Size, seed: u32) -> Permutation {
   var positions = List.filled_by(size, i => i), rng = random.new(seed)
   rng.shuffle(edit positions)
@@ -38,6 +59,16 @@ fn riffles(cards: Size) -> MoveSet {
 fn swap_and_turn(size: Size) -> MoveSet {
   turn = permutations.from_cycles(size, [List.filled_by(size, i => i)])
   MoveSet(size, [permutations.from_swaps(size, [(0, 1)]), turn])
+}
+
+// Every swap of two positions, in dictionary order.
+fn all_swaps(size: Size) -> MoveSet {
+  var moves = List<Permutation>()
+  for low in 0..size {
+    for high in low + 1..size { moves.push(permutations.from_swaps(size, [(low, high)])) }
+  }
+
+  MoveSet(size, moves)
 }
 
 fn check_repeats() {
@@ -103,6 +134,25 @@ fn check_ways() {
   })
 }
 
+fn check_odd_ways() {
+  three = "(0 1)(2 3)(4 5)"
+  for limit in [3, billion] {
+    check_way("3 swaps of 128 items", all_swaps(128), parse(128, three), limit, :found([
+      0, 253, 502,
+    ]))
+  }
+
+  var hundred = all_swaps(100)
+  check_way("3 swaps of 100 items", hundred, parse(100, three), 3, :found([0, 197, 390]))
+  _ = hundred.count()
+  check_way("The same after the count", hundred, parse(100, three), 3, :found([0, 197, 390]))
+
+  swaps = all_swaps(64)
+  last_three = parse(64, "(58 59)(60 61)(62 63)")
+  check_way("The last 3 swaps of 64 items", swaps, last_three, 3, :found([2001, 2010, 2015]))
+  check_way("4 swaps of 64 items", swaps, parse(64, "{three}(6 7)"), 3, :too_far)
+}
+
 fn check_names() {
   names = List.filled_by(million, i => "c{i}")
   turn = permutations.from_destinations(List.filled_by(million, i => (i + 1) % million))
@@ -129,5 +179,6 @@ fn main() {
   check_routes()
   check_counts()
   check_ways()
+  check_odd_ways()
   check_names()
 }
