@@ -76,6 +76,21 @@ pub fn random_moves(size: Size, count: Size, seed: u32) -> MoveSet {
   MoveSet(size, moves)
 }
 
+// Returns a set of random moves that each multiply a position and add to it, modulo a prime size.
+// None of their ways can swap just two of many items.
+pub fn affine_moves(size: Size, count: Size, seed: u32) -> MoveSet {
+  var rng = random.new(seed)
+  MoveSet(size, List.filled_by(count, _ => {
+    (factor, offset) = (1 + rng.below(size - 1), rng.below(size))
+    of(List.filled_by(size, i => (factor * i + offset) % size))
+  }))
+}
+
+// Returns how many ways have at most `length` moves, in a set of `count`.
+pub fn ways_up_to(length: Int, count: Int) -> Int {
+  List.filled_by(length + 1, moves => count.pow(moves)).sum()
+}
+
 // A slow model, which returns all that the moves can make, each with its best way. It improves the
 // ways until none can be, and so relies on no order of searching.
 pub fn best_ways(set: MoveSet) -> Map<Permutation, List<Int>> {
