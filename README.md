@@ -158,7 +158,7 @@ These times include making the set, and were measured on one core. test/full_siz
 
 Count and reach are for hundreds of items, and not for millions. They keep at least one permutation for each position that an item can get to, and up to about half the size squared. `shortest_way` needs the same work before it can say that a target is out of reach, or that one it hasn't met is too far. It searches a little first, so a short way is found even on a set that's too large to count.
 
-The search keeps what every way of up to half the length makes, and stops as soon as it has the answer. So a generous limit costs nothing extra when the way is short. For a target that's out of reach, it costs at most that first little search, however large it is.
+The search keeps what every way of up to half the length makes, with the half rounded down, and stops as soon as it has the answer. If it finds no way, that length is the limit. So a generous limit costs nothing extra when the way is short. For a target that's out of reach, it costs at most that first little search, however large it is.
 
 ## What's proved
 **Building and applying**

@@ -102,25 +102,20 @@ pub fn MoveSet.shortest_way(edit self, target: Permutation, limit: Int) -> Short
   // goes ahead until it has as many, which finds a short way even if the group is far too large.
   head_start = if @group is none { @widest_orbit() } else { 0 }
   var search = Search.new(identity(@size).destinations, proof_only(@moves))
-  loop {
-    // The search has every way up to its depth, and no shorter one makes the target.
-    invariant search.is_right(@moves, range_list(0, @size))
-    invariant needs_at_least(@moves, target.destinations, search.depth)
-    decreases limit - search.depth
-
-    if search.way_by_halves(target, proof_only(@moves)) is some(way) {
-      return if way.size <= limit { :found(way) } else { :too_far }
-    }
-
-    is_at_limit = search.depth >= limit - search.depth
-    if is_at_limit or search.is_finished() or search.steps.size >= head_start {
+  for length in 0..=limit {
+    if search.is_finished() or search.steps.size >= head_start {
       if not @can_reach(target) { return :out_of_reach }
     }
 
-    if is_at_limit { return :too_far }
-    proof finished_leaves_out(search, @moves, target)
-    search.deepen(@moves, proof_only(range_list(0, @size)))
+    if search.way_of_length(length, target, @moves) is some(way) { return :found(way) }
   }
+
+  // Meeting the target just past an odd limit shows that it's in reach, without the group.
+  if limit % 2 == 1 and search.steps.size < head_start and search.meets_one_deeper(target, @moves) {
+    return :too_far
+  }
+
+  if @can_reach(target) { :too_far } else { :out_of_reach }
 }
 
 // Returns the shortest way that brings the item at one position to another, whatever happens to the

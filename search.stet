@@ -78,6 +78,27 @@ fn Search.way_at(self, index: Int) -> List<Int> {
   backward.reversed()
 }
 
+// Returns the first way of this length to the target, once the shorter lengths have been tried in
+// turn. It keeps only the placings of up to half the length, rounded down.
+fn Search.way_of_length(
+  edit self,
+  length: Int,
+  target: Permutation,
+  moves: [Permutation],
+) -> List<Int>? {
+  if length / 2 > @depth { @deepen(moves, proof_only(range_list(0, target.size()))) }
+  if length % 2 == 0 { return @way_by_halves(target, proof_only(moves)) }
+
+  // An odd way is one move and then an even way. Going deeper would find it too, but could multiply
+  // the memory by the number of moves.
+  for number, move in moves {
+    rest = move.inverse().followed_by(target)
+    if @way_by_halves(rest, proof_only(moves)) is some(way) { return [number] + way }
+  }
+
+  none
+}
+
 // Returns the first way to the target that's one of the newest ways followed by any known one. So
 // a search that began with the identity finds ways of up to twice its depth.
 fn Search.way_by_halves(
@@ -129,6 +150,40 @@ fn Search.way_by_halves(
   }
 
   best
+}
+
+// Says whether the target is made by two halves that are each one move deeper than the search. It
+// keeps just a fingerprint of each half. If two of those clash it may miss the target, but it never
+// says yes wrongly.
+fn Search.meets_one_deeper(self, target: Permutation, moves: [Permutation]) -> Bool {
+  var halves = Map<u64, (Int, Int)>()
+  for at in @newest..@steps.size {
+    for number in 0..moves.size {
+      halves[fingerprint(@one_deeper(at, number, moves))] = (at, number)
+    }
+  }
+
+  for _, (at, number) in halves {
+    rest = left_to_make(@one_deeper(at, number, moves), target)
+    (second, last) = halves.get(fingerprint(rest)) else continue
+    if @one_deeper(second, last, moves) == rest { return true }
+  }
+
+  false
+}
+
+// Returns the placing at this index, after one more move.
+fn Search.one_deeper(self, at: Int, number: Int, moves: [Permutation]) -> List<Int> {
+  moves[number].destinations_of(@steps.key_at(at))
+}
+
+fn fingerprint(placing: [Int]) -> u64 {
+  var mixed: u64 = 0
+  for position in placing {
+    mixed = (mixed ^ (mixed >> 32) ^ u64.wrap(position)) *% 0x9e37_79b9_7f4a_7c15
+  }
+
+  mixed
 }
 
 // Returns the destinations that would take the items from this placing on to the target's.

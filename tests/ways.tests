@@ -58,6 +58,13 @@ test "a short way is found on a deck that's too large to count" {
   expect deck.shortest_way(deck.play(way), each(10, Int.max_value())) == :found(way)
 }
 
+test "one move past an odd limit is too far, even on a deck that's too large to count" {
+  var deck = riffles(2_000)
+  way: List<Int> = [1, 0, 0, 1, 1, 0, 1, 0, 1, 1]
+  length = each(2, 4, 10)
+  expect deck.shortest_way(deck.play(way[..length]), length - 1) == :too_far
+}
+
 // These moves make millions of permutations, and searching them would run out of time and memory.
 test "a target is soon out of reach when most of the items never move" {
   var set = move_set(2_000, ["(0 1)", "(0 1 2 3 4 5 6 7 8 9 10 11)"])
