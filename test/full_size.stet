@@ -71,6 +71,10 @@ fn all_swaps(size: Size) -> MoveSet {
   MoveSet(size, moves)
 }
 
+fn neighbor_swaps(size: Size) -> MoveSet {
+  MoveSet(size, List.filled_by(size - 1, i => permutations.from_swaps(size, [(i, i + 1)])))
+}
+
 fn check_repeats() {
   var cycles = List<List<Int>>(), start = 0
   for length in 1..1414 {
@@ -153,6 +157,26 @@ fn check_odd_ways() {
   check_way("4 swaps of 64 items", swaps, parse(64, "{three}(6 7)"), 3, :too_far)
 }
 
+// Counting any of these sets would take a minute or more.
+fn check_short_ways() {
+  for (cards, length, limit) in [
+    (1_000, 19, 19),
+    (1_000, 19, billion),
+    (1_000, 22, 22),
+    (416, 17, 30),
+  ] {
+    (deck, way) = (riffles(cards), List.filled(length, 1))
+    check_way("{length} riffles of {cards} cards", deck, deck.play(way), limit, :found(way))
+  }
+
+  three = parse(500, "(5 6)(20 21)(40 41)")
+  check_way("3 swaps of 500 wires", neighbor_swaps(500), three, 3, :found([5, 20, 40]))
+
+  (large_deck, twelve) = (riffles(million), List.filled(12, 1))
+  target = large_deck.play(twelve)
+  check_way("12 riffles of a million cards", large_deck, target, billion, :found(twelve), 1_100)
+}
+
 fn check_names() {
   names = List.filled_by(million, i => "c{i}")
   turn = permutations.from_destinations(List.filled_by(million, i => (i + 1) % million))
@@ -180,5 +204,6 @@ fn main() {
   check_counts()
   check_ways()
   check_odd_ways()
+  check_short_ways()
   check_names()
 }
