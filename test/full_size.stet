@@ -75,6 +75,13 @@ fn neighbor_swaps(size: Size) -> MoveSet {
   MoveSet(size, List.filled_by(size - 1, i => permutations.from_swaps(size, [(i, i + 1)])))
 }
 
+// Each move multiplies a position and adds to it, modulo a prime size.
+fn affine_moves(size: Size, count: Size) -> MoveSet {
+  MoveSet(size, List.filled_by(count, k => {
+    permutations.from_destinations(List.filled_by(size, i => ((k + 2) * i + k * k) % size))
+  }))
+}
+
 fn check_repeats() {
   var cycles = List<List<Int>>(), start = 0
   for length in 1..1414 {
@@ -177,6 +184,17 @@ fn check_short_ways() {
   check_way("12 riffles of a million cards", large_deck, target, billion, :found(twelve), 1_100)
 }
 
+fn check_out_of_reach() {
+  for (size, count) in [(1_009, 900), (2_003, 1_900)] {
+    (set, swap) = (affine_moves(size, count), parse(size, "(0 1)"))
+    for limit in [2, billion] {
+      check_way("Out of reach of {count} affine moves", set, swap, limit, :out_of_reach, 150)
+    }
+  }
+
+  check_way("Out of reach on 200 cards", riffles(200), parse(200, "(0 1)"), billion, :out_of_reach)
+}
+
 fn check_names() {
   names = List.filled_by(million, i => "c{i}")
   turn = permutations.from_destinations(List.filled_by(million, i => (i + 1) % million))
@@ -204,6 +222,7 @@ fn main() {
   check_counts()
   check_ways()
   check_odd_ways()
+  check_out_of_reach()
   check_short_ways()
   check_names()
 }
