@@ -17,6 +17,8 @@
 11. Any repeats, way or route that I'm given does exactly what I asked, and no shorter one would. Among equally short lists of moves, it's the first in dictionary order.
 12. I'm told that something can't be done only if nothing would do it, and that it's too far only if it can be done with more moves. Reach and count are certain, and never just very likely.
 13. With the names `0`, `1`, `2` and so on, in that order, I'm given exactly the text that I get without names.
+14. A way that README.md calls short is found without waiting for the set to be counted, whatever limit allows it.
+15. For a target that's out of reach, no limit adds more than README.md says, however many moves the set has.
 
 ## Other rules
 - A list or a permutation of another size is refused. A row with one column too many is more likely a mistake than a wish to leave that column alone.

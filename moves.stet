@@ -94,6 +94,11 @@ pub fn MoveSet.shortest_way(edit self, target: Permutation, limit: Int) -> Short
     }
   }
 
+  // A short way never waits for the group.
+  claim if succeeds and result is :found(way) and is_short(way.size, @moves.size, @size) {
+    (@group is none) == (old @group is none)
+  }
+
   claim if fails SizeMismatch { expected, found } { expected == @size and found == target.size() }
 
   @check_size(target)
@@ -264,6 +269,21 @@ pub spec fn needs_at_least(moves: [Permutation], destinations: [Int], length: In
   every way: Way {
     if makes(moves, way.numbers, destinations) { way.numbers.size >= length }
   }
+}
+
+// Whether a way of this length is short in any set of `count` moves on `size` items, by the rule in
+// README.md. That rule allows more where an item can get to thousands of positions.
+pub spec fn is_short(length: Int, count: Int, size: Int) -> Bool {
+  head_start = max(min((count + 4) * size, 50_000_000 / max(size, 1)), count + 1)
+  ways_up_to(length / 2, count) <= head_start
+    and ways_up_to((length + 1) / 2, count) <= 4 * head_start
+}
+
+// How many ways have at most `length` moves. Each is empty, or a move and then a shorter way.
+pub spec fn ways_up_to(length: Int, count: Int) -> Int {
+  decreases length
+
+  if length <= 0 { 1 } else { 1 + count * ways_up_to(length - 1, count) }
 }
 
 // Whether any way at all sends each item to its destination.

@@ -195,6 +195,18 @@ fn check_out_of_reach() {
   check_way("Out of reach on 200 cards", riffles(200), parse(200, "(0 1)"), billion, :out_of_reach)
 }
 
+// On this many items, README.md's head start is at most 400 MB with any number of moves.
+fn check_head_starts() {
+  (size, swap) = (1_009, parse(1_009, "(0 1)"))
+  var count = 1
+  while count < size - 1 {
+    megabytes = min((count + 4) * size * size, 50 * million) * 8 / million + 50
+    set = affine_moves(size, count)
+    check_way("Out of reach of {count} affine moves", set, swap, billion, :out_of_reach, megabytes)
+    count += 1 + count / 2
+  }
+}
+
 fn check_names() {
   names = List.filled_by(million, i => "c{i}")
   turn = permutations.from_destinations(List.filled_by(million, i => (i + 1) % million))
@@ -222,6 +234,7 @@ fn main() {
   check_counts()
   check_ways()
   check_odd_ways()
+  check_head_starts()
   check_out_of_reach()
   check_short_ways()
   check_names()

@@ -1,17 +1,25 @@
-// Holds `shortest_way` to the memory that README.md gives for it, with any number of moves.
+// Holds `shortest_way` to the costs that README.md gives for it, with any number of moves.
 import permutations { MoveSet, Permutation, ShortestWay, parse }
 import random
 import tasks
-import ./helpers { affine_moves, ways_up_to }
+import ./helpers { affine_moves, shuffled, ways_up_to }
 
 // Affine moves on this many items are quick to count, yet make over 40,000 permutations.
 const size = 211
 
+// This is README.md's head start, for sets as small as these.
+fn head_start(set: MoveSet) -> Int { (set.moves.size + 4) * set.size }
+
+fn is_short(length: Int, set: MoveSet) -> Bool {
+  ways_up_to(length / 2, set.moves.size) <= head_start(set)
+    and ways_up_to(length.ceil_div(2), set.moves.size) <= 4 * head_start(set)
+}
+
 // Asks a copy of the set. It's stopped if it keeps more than this many permutations, besides those
-// for the moves and the count.
+// for the moves and for a quick count, or if it runs for far longer than that should take.
 fn ask_keeping(kept: Int, set: MoveSet, target: Permutation, limit: Int) -> ShortestWay {
-  others = 2 * set.moves.size + 3 * size
-  limits = tasks.Limits { memory: (kept + others) * 10 * size }
+  others = 2 * set.moves.size + 3 * set.size
+  limits = tasks.Limits { cpu: :total(20s), memory: (kept + others) * 10 * set.size }
   tasks.isolated(limits: limits, () => {
     var asked = copy set
     asked.shortest_way(target, limit)
@@ -34,5 +42,27 @@ test "the search keeps the ways of up to half the length or the limit, rounded d
     expect ask_keeping(kept, set, farther, length) is not :out_of_reach
     expect ask_keeping(kept, set, parse(size, "(0 1)"), length) == :out_of_reach
     length += 1
+  }
+}
+
+// Counting random moves would take far more memory than these ways are given.
+test "the longest way that's short is found without counting" (seed: u32) {
+  var rng = random.new(seed)
+  (items, count) = (200 + rng.below(100), 2 + rng.below(each(1, 4, 20)))
+  set = MoveSet(items, List.filled_by(count, i => shuffled(items, seed +% u32(i))))
+  var length = 0
+  while is_short(length + 1, set) { length += 1 }
+
+  target = set.play(List.filled_by(length, _ => rng.below(count)))
+  for limit in [length, Int.max_value()] {
+    expect ask_keeping(head_start(set), set, target, limit) is :found(_)
+  }
+}
+
+test "no limit adds more than the head start, if the target is out of reach" (seed: u32) {
+  var rng = random.new(seed)
+  set = affine_moves(size, 1 + rng.below(each(4, 20, 100, 1_000)), seed)
+  for limit in [rng.below(20), Int.max_value()] {
+    expect ask_keeping(head_start(set), set, parse(size, "(0 1)"), limit) == :out_of_reach
   }
 }
