@@ -156,9 +156,28 @@ These times include making the set, and were measured on one core. test/full_siz
 | Out of reach on 52 cards, with a limit of a billion | 0.01 s |
 | A way of 4 riffles on a million cards, with a limit of a billion | 0.2 s |
 
-Count and reach are for hundreds of items, and not for millions. They keep at least one permutation for each position that an item can get to, and up to about half the size squared. `shortest_way` needs the same work before it can say that a target is out of reach, or that one it hasn't met is too far. It searches a little first, so a short way is found even on a set that's too large to count.
+Count and reach are for hundreds of items, and not for millions. They keep at least one permutation for each position that an item can get to, and up to about half the size squared. `shortest_way` needs the same work before it can say that a target is out of reach, or that one it hasn't met is too far. It searches first, so a [short way](#which-ways-are-short) is found even on a set that's too large to count.
 
-The search keeps what every way of up to half the length makes, with the half rounded down, and stops as soon as it has the answer. If it finds no way, that length is the limit. So a generous limit costs nothing extra when the way is short. For a target that's out of reach, it costs at most that first little search, however large it is.
+The search keeps what every way of up to half the length makes, with the half rounded down, and stops as soon as it has the answer. If it finds no way, that length is the limit. So a limit costs nothing extra for being longer than the way. A permutation of n items takes about 8 × n + 100 bytes. An odd length keeps no more than the even one below it, but tries every move with each permutation that's kept, so it takes longer.
+
+### Which ways are short
+Nobody can tell beforehand whether a target is near or out of reach. So on a set that hasn't been counted, the search gets a *head start*, and waits for the count only if that isn't enough. With m moves on n items:
+
+**The head start is (m + 4) × n permutations, or 50,000,000 / n if that's fewer.** On a very large set it's raised, if need be, to m + 1, or to twice the most positions that any one item can get to.
+
+- **A way is short** if the ways of up to half its length number at most the head start with the half rounded down, and at most four times the head start with the half rounded up. The ways of up to k moves number 1 + m + m² + … + mᵏ. A short way is found without counting the set, whatever limit allows it. So is a longer one, if enough of those ways make the same permutations.
+- **The most that a limit can add,** for a target that's out of reach, is the memory of the head start, and the time to make about ten times as many permutations. On up to 5,000 items, that's at most about 400 MB and two seconds, or one more copy of the moves if they take more than that. On more items, it can be 2 × n permutations. The search is dropped before the count begins, so the two never take memory at once.
+
+| Set | Head start | Its memory | Longest short way |
+|-|-|-|-|
+| Two moves on 52 items | 312 | 0.2 MB | 15 moves |
+| Two moves on 416 items | 2,496 | 9 MB | 21 moves |
+| Two moves on 1,000 items | 6,000 | 49 MB | 23 moves |
+| The 499 swaps of neighbors on 500 items | 100,000 | 410 MB | 3 moves |
+| 900 moves on 1,009 items | 49,554 | 405 MB | 2 moves |
+| Two moves on a million items | 50, but 2,000,000 for the riffles | 400 MB, or more than you have | 9 moves, or 39 for the riffles |
+
+A way that isn't short is still found, but the count comes first, which can take minutes on 400 items. If the limit is odd and a way of one more move would be short, the search also looks for that, so that it can say `:too_far` without counting. For that it keeps some 50 bytes for each longer half, and not its permutation.
 
 ## What's proved
 **Building and applying**

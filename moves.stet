@@ -103,24 +103,16 @@ pub fn MoveSet.shortest_way(edit self, target: Permutation, limit: Int) -> Short
 
   @check_size(target)
 
-  // The group will hold a permutation for each position that some item can get to. So the search
-  // goes ahead until it has as many, which finds a short way even if the group is far too large.
-  head_start = if @group is none { @widest_orbit() } else { 0 }
+  if @group is none and @answer_without_group(target, limit) is some(answer) { return answer }
+  if not @can_reach(target) { return :out_of_reach }
+
+  // The search starts again, since keeping it would have added its memory to the group's.
   var search = Search.new(identity(@size).destinations, proof_only(@moves))
   for length in 0..=limit {
-    if search.is_finished() or search.steps.size >= head_start {
-      if not @can_reach(target) { return :out_of_reach }
-    }
-
     if search.way_of_length(length, target, @moves) is some(way) { return :found(way) }
   }
 
-  // Meeting the target just past an odd limit shows that it's in reach, without the group.
-  if limit % 2 == 1 and search.steps.size < head_start and search.meets_one_deeper(target, @moves) {
-    return :too_far
-  }
-
-  if @can_reach(target) { :too_far } else { :out_of_reach }
+  :too_far
 }
 
 // Returns the shortest way that brings the item at one position to another, whatever happens to the
@@ -178,6 +170,36 @@ pub fn MoveSet.route(self, from: Int, to: Int) -> List<Int>? fails BadPosition {
 
 fn MoveSet.check_size(self, target: Permutation) fails SizeMismatch {
   if target.size() != @size { fail SizeMismatch { expected: @size, found: target.size() } }
+}
+
+// Searches as far as the head start allows, and returns none if that doesn't settle the answer.
+// Each step's cost is checked before it's taken, since one step can multiply it by the number of
+// moves.
+fn MoveSet.answer_without_group(self, target: Permutation, limit: Int) -> ShortestWay? {
+  (head_start, count) = (@head_start(), @moves.size)
+  var search = Search.new(identity(@size).destinations, proof_only(@moves))
+  for length in 0..=limit {
+    if search.is_finished() { return none }
+
+    // An odd length keeps nothing and costs only time, so it's allowed more.
+    if length % 2 == 1 and search.tries_one_deeper(count) > 4 * head_start { return none }
+    if length / 2 > search.depth and search.keeps_one_deeper(count) > head_start { return none }
+    if search.way_of_length(length, target, @moves) is some(way) { return :found(way) }
+  }
+
+  // Meeting the target just past an odd limit shows that it's in reach.
+  can_look_past = limit % 2 == 1 and search.keeps_one_deeper(count) <= head_start
+  if can_look_past and search.meets_one_deeper(target, @moves) { :too_far } else { none }
+}
+
+// Returns how many permutations a search may keep before the group is worked out. README.md gives
+// this rule to callers.
+fn MoveSet.head_start(self) -> Int {
+  // Small sets are quick to count, so they get less. For large ones, this stops at 400 MB.
+  usual = min((i128(@moves.size) + 4) * @size, 50_000_000 / max(@size, 1))
+
+  // A way of two moves always fits. A huge deck gets more, since it couldn't be counted at all.
+  max(Int(usual), max(@moves.size + 1, 2 * @widest_orbit()))
 }
 
 // Returns the most positions that any one item can get to.

@@ -60,6 +60,14 @@ fn Search.deepen(edit self, moves: [Permutation], start: ProofOnly<List<Int>>) {
 // Whether going deeper would find nothing more.
 fn Search.is_finished(self) -> Bool { @newest == @steps.size }
 
+// How many ways the search would have tried in all, if it went one deeper with `count` moves.
+fn Search.tries_one_deeper(self, count: Size) -> i128 { 1 + i128(count) * @steps.size }
+
+// The most placings that it could then have.
+fn Search.keeps_one_deeper(self, count: Size) -> i128 {
+  @steps.size + i128(count) * (@steps.size - @newest)
+}
+
 // Returns the way to the placing at this index.
 fn Search.way_at(self, index: Int) -> List<Int> {
   proved require @is_linked() and 0 <= index < @steps.size

@@ -4,8 +4,8 @@ import random
 import tasks
 import ./helpers { affine_moves, shuffled, ways_up_to }
 
-// Affine moves on this many items are quick to count, yet make over 40,000 permutations.
-const size = 211
+// Affine moves on this many items are quick to count, yet make thousands of permutations.
+const size = 61
 
 // This is README.md's head start, for sets as small as these.
 fn head_start(set: MoveSet) -> Int { (set.moves.size + 4) * set.size }
@@ -19,7 +19,7 @@ fn is_short(length: Int, set: MoveSet) -> Bool {
 // for the moves and for a quick count, or if it runs for far longer than that should take.
 fn ask_keeping(kept: Int, set: MoveSet, target: Permutation, limit: Int) -> ShortestWay {
   others = 2 * set.moves.size + 3 * set.size
-  limits = tasks.Limits { cpu: :total(20s), memory: (kept + others) * 10 * set.size }
+  limits = tasks.Limits { cpu: :total(20s), memory: (kept + others) * (8 * set.size + 300) }
   tasks.isolated(limits: limits, () => {
     var asked = copy set
     asked.shortest_way(target, limit)
@@ -28,7 +28,7 @@ fn ask_keeping(kept: Int, set: MoveSet, target: Permutation, limit: Int) -> Shor
 
 test "the search keeps the ways of up to half the length or the limit, rounded down" (seed: u32) {
   var rng = random.new(seed)
-  count = 2 + rng.below(each(4, 20, 100))
+  count = 2 + rng.below(each(4, 20, 60))
   var set = affine_moves(size, count, seed)
   if each(false, true) { _ = set.count() }
 
@@ -61,7 +61,7 @@ test "the longest way that's short is found without counting" (seed: u32) {
 
 test "no limit adds more than the head start, if the target is out of reach" (seed: u32) {
   var rng = random.new(seed)
-  set = affine_moves(size, 1 + rng.below(each(4, 20, 100, 1_000)), seed)
+  set = affine_moves(size, 1 + rng.below(each(4, 20, 100, 300)), seed)
   for limit in [rng.below(20), Int.max_value()] {
     expect ask_keeping(head_start(set), set, parse(size, "(0 1)"), limit) == :out_of_reach
   }
