@@ -109,6 +109,9 @@ pub fn MoveSet.shortest_way(edit self, target: Permutation, limit: Int) -> Short
   // The search starts again, since keeping it would have added its memory to the group's.
   var search = Search.new(identity(@size).destinations, proof_only(@moves))
   for length in 0..=limit {
+    invariant search.is_ready_for(length, target, @moves)
+
+    proof finished_leaves_out(search, @moves, target)
     if search.way_of_length(length, target, @moves) is some(way) { return :found(way) }
   }
 
@@ -176,9 +179,23 @@ fn MoveSet.check_size(self, target: Permutation) fails SizeMismatch {
 // Each step's cost is checked before it's taken, since one step can multiply it by the number of
 // moves.
 fn MoveSet.answer_without_group(self, target: Permutation, limit: Int) -> ShortestWay? {
+  proved require limit >= 0 and target.size() == @size
+  claim match result {
+    some(:found(way)) => way.size <= limit and is_best_way(@moves, way, target.destinations)
+    some(:too_far) => can_make(@moves, target.destinations)
+      and needs_at_least(@moves, target.destinations, limit + 1)
+    some(:out_of_reach) => false
+    none => has_no_short_way(@moves, target, limit)
+  }
+
   (head_start, count) = (@head_start(), @moves.size)
   var search = Search.new(identity(@size).destinations, proof_only(@moves))
   for length in 0..=limit {
+    invariant search.is_ready_for(length, target, @moves)
+
+    proof finished_leaves_out(search, @moves, target)
+    proof next_depth_is_bounded(search, count)
+    proof longer_is_not_short(@moves, target, length, limit)
     if search.is_finished() { return none }
 
     // An odd length keeps nothing and costs only time, so it's allowed more.

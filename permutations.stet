@@ -11,8 +11,8 @@ import ./arithmetic
 
 part arrangements, cycles, cycle_index, grammar, names, notation, powers, relabeling, roots, swaps
 part groups, moves, search
-part proofs/cosets, proofs/counting, proofs/listing, proofs/making, proofs/matching
-part proofs/meeting, proofs/naming, proofs/reading, proofs/refusal
+part proofs/cosets, proofs/counting, proofs/growing, proofs/listing, proofs/making
+part proofs/matching, proofs/meeting, proofs/naming, proofs/reading, proofs/refusal
 part proofs/repeats, proofs/searching, proofs/sifting, proofs/swapping, proofs/weaving
 
 // The item at position i moves to `destinations[i]`.

@@ -10,7 +10,7 @@ data Step { previous: Int, move: Int, way: ProofOnly<List<Int>> }
 type Search { steps: Map<List<Int>, Step>, newest: Size, depth: Size }
 
 fn Search.new(take start: List<Int>, moves: ProofOnly<List<Permutation>>) -> Search {
-  claim result.is_right(moves, old start) and result.depth == 0
+  claim result.is_right(moves, old start) and result.depth == 0 and result.steps.size == 1
 
   var steps = Map<List<Int>, Step>()
 
@@ -24,13 +24,16 @@ fn Search.new(take start: List<Int>, moves: ProofOnly<List<Permutation>>) -> Sea
 fn Search.deepen(edit self, moves: [Permutation], start: ProofOnly<List<Int>>) {
   proved require @is_right(moves, start) and can_move(moves, start) and not @is_finished()
   claim @is_right(moves, start) and @depth == old @depth + 1 and @newest > old @newest
+  claim @newest == old @steps.size and @steps.size <= @newest + moves.size * (@newest - old @newest)
 
   end = @steps.size
   for previous in @newest..end {
     invariant @extends(old self, moves, start) and @has_tried(old self, moves, previous, 0)
+    invariant @steps.size <= end + moves.size * (previous - @newest)
 
     for number, move in moves {
       invariant @extends(old self, moves, start) and @has_tried(old self, moves, previous, number)
+      invariant @steps.size <= end + moves.size * (previous - @newest) + number
 
       spec way = @way(previous)
       proof one_more_move(moves, way, number, start)
@@ -94,14 +97,33 @@ fn Search.way_of_length(
   target: Permutation,
   moves: [Permutation],
 ) -> List<Int>? {
-  if length / 2 > @depth { @deepen(moves, proof_only(range_list(0, target.size()))) }
+  proved require @is_ready_for(length, target, moves) and not @is_finished()
+  claim if result is some(way) {
+    way.size == length and is_best_way(moves, way, target.destinations)
+  } else {
+    @is_ready_for(length + 1, target, moves)
+  }
+
+  if length / 2 > @depth {
+    @deepen(moves, proof_only(range_list(0, target.size())))
+    proof growth_is_bounded(old self, self, moves.size)
+  }
+
   if length % 2 == 0 { return @way_by_halves(target, proof_only(moves)) }
 
   // An odd way is one move and then an even way. Going deeper would find it too, but could multiply
   // the memory by the number of moves.
   for number, move in moves {
+    invariant begins_from(moves, target.destinations, length, number)
+
     rest = move.inverse().followed_by(target)
-    if @way_by_halves(rest, proof_only(moves)) is some(way) { return [number] + way }
+    proof rest_is_one_shorter(moves, target, length, number, rest)
+    if @way_by_halves(rest, proof_only(moves)) is some(way) {
+      proof first_move_is_best(moves, target, length, number, rest, way)
+      return [number] + way
+    }
+
+    proof first_move_is_ruled_out(moves, target, length, number, rest)
   }
 
   none
@@ -118,7 +140,7 @@ fn Search.way_by_halves(
   proved require have_size(moves, size) and @is_right(moves, range_list(0, size))
   proved require needs_at_least(moves, target.destinations, @depth)
   claim if result is some(way) {
-    is_best_way(moves, way, target.destinations)
+    is_best_way(moves, way, target.destinations) and way.size <= 2 * @depth
   } else {
     needs_at_least(moves, target.destinations, 2 * @depth + 1)
   }
@@ -164,17 +186,30 @@ fn Search.way_by_halves(
 // keeps just a fingerprint of each half. If two of those clash it may miss the target, but it never
 // says yes wrongly.
 fn Search.meets_one_deeper(self, target: Permutation, moves: [Permutation]) -> Bool {
+  spec size = target.size()
+  proved require have_size(moves, size) and @is_right(moves, range_list(0, size))
+  claim if result { can_make(moves, target.destinations) }
+
   var halves = Map<u64, (Int, Int)>()
   for at in @newest..@steps.size {
+    invariant every _, half in halves { 0 <= half.0 < @steps.size and 0 <= half.1 < moves.size }
+
     for number in 0..moves.size {
+      invariant every _, half in halves { 0 <= half.0 < @steps.size and 0 <= half.1 < moves.size }
+
       halves[fingerprint(@one_deeper(at, number, moves))] = (at, number)
     }
   }
 
   for _, (at, number) in halves {
-    rest = left_to_make(@one_deeper(at, number, moves), target)
+    first = @one_deeper(at, number, moves)
+    rest = left_to_make(first, target)
     (second, last) = halves.get(fingerprint(rest)) else continue
-    if @one_deeper(second, last, moves) == rest { return true }
+    if @one_deeper(second, last, moves) == rest {
+      proof left_over_is_all(first, rest, target.destinations)
+      proof product_is_member(moves, size, first, rest)
+      return true
+    }
   }
 
   false
@@ -182,6 +217,14 @@ fn Search.meets_one_deeper(self, target: Permutation, moves: [Permutation]) -> B
 
 // Returns the placing at this index, after one more move.
 fn Search.one_deeper(self, at: Int, number: Int, moves: [Permutation]) -> List<Int> {
+  proved require 0 <= at < @steps.size and 0 <= number < moves.size
+  spec size = moves[number].size()
+  proved require have_size(moves, size) and @is_sound(moves, range_list(0, size))
+  claim is_rearrangement(result) and is_member(moves, size, result)
+
+  proof one_more_move(moves, @way(at), number, range_list(0, size))
+  proof way_rearranges(moves, size, @way(at) + [number])
+  proof way_makes_member(moves, size, @way(at) + [number])
   moves[number].destinations_of(@steps.key_at(at))
 }
 

@@ -91,6 +91,126 @@ proof fn halves_are_found(
   }
 }
 
+// Whether the search has ruled out every shorter way to the target, and gone no deeper than it had
+// to.
+spec fn Search.is_ready_for(self, length: Int, target: Permutation, moves: [Permutation]) -> Bool {
+  have_size(moves, target.size())
+    and @is_right(moves, range_list(0, target.size()))
+    and @is_bounded(moves.size)
+    and length >= 0
+    and @depth == max(length - 1, 0) / 2
+    and needs_at_least(moves, target.destinations, length)
+}
+
+// Whether every way of this length to the target begins with this move or a later one.
+spec fn begins_from(moves: [Permutation], target: [Int], length: Int, number: Int) -> Bool {
+  every way: Way {
+    if way.numbers.size == length and length > 0 and makes(moves, way.numbers, target) {
+      way.numbers[0] >= number
+    }
+  }
+}
+
+// Whether this move, followed by the rest, is the target.
+spec fn leaves(moves: [Permutation], number: Int, rest: Permutation, target: Permutation) -> Bool {
+  have_size(moves, target.size())
+    and 0 <= number < moves.size
+    and rest.size() == target.size()
+    and sent(moves[number].destinations, rest.destinations) == target.destinations
+}
+
+proof fn after_first_move(
+  moves: [Permutation],
+  target: Permutation,
+  number: Int,
+  rest: Permutation,
+  way: [Int],
+) {
+  require leaves(moves, number, rest, target)
+  claim makes(moves, [number] + way, target.destinations) == makes(moves, way, rest.destinations)
+
+  if is_way(moves, way) {
+    (size, move) = (target.size(), moves[number].destinations)
+    halves_make(moves, size, [number], way, target.destinations)
+    prove made_by(moves, [number], size) == move
+    left_over_is_all(move, rest.destinations, target.destinations)
+    left_over_is_all(move, made_by(moves, way, size), target.destinations)
+    prove makes(moves, way, rest.destinations) == (made_by(moves, way, size) == rest.destinations)
+  }
+}
+
+proof fn rest_is_one_shorter(
+  moves: [Permutation],
+  target: Permutation,
+  length: Int,
+  number: Int,
+  rest: Permutation,
+) {
+  require leaves(moves, number, rest, target), needs_at_least(moves, target.destinations, length)
+  claim needs_at_least(moves, rest.destinations, length - 1)
+
+  prove every way: Way {
+    if makes(moves, way.numbers, rest.destinations) { way.numbers.size >= length - 1 }
+  } by {
+    after_first_move(moves, target, number, rest, way.numbers)
+    prove makes(moves, Way { numbers: [number] + way.numbers }.numbers, target.destinations)
+  }
+}
+
+proof fn first_move_is_ruled_out(
+  moves: [Permutation],
+  target: Permutation,
+  length: Int,
+  number: Int,
+  rest: Permutation,
+) {
+  require leaves(moves, number, rest, target), needs_at_least(moves, rest.destinations, length)
+  require begins_from(moves, target.destinations, length, number)
+  claim begins_from(moves, target.destinations, length, number + 1)
+
+  prove every way: Way {
+    if way.numbers.size == length
+        and length > 0
+        and makes(moves, way.numbers, target.destinations) {
+      way.numbers[0] != number
+    }
+  } by {
+    tail = Way { numbers: way.numbers[1..] }
+    after_first_move(moves, target, number, rest, tail.numbers)
+    prove way.numbers == [way.numbers[0]] + tail.numbers
+    prove not makes(moves, tail.numbers, rest.destinations)
+  }
+}
+
+proof fn first_move_is_best(
+  moves: [Permutation],
+  target: Permutation,
+  length: Int,
+  number: Int,
+  rest: Permutation,
+  way: [Int],
+) {
+  require leaves(moves, number, rest, target), needs_at_least(moves, target.destinations, length)
+  require begins_from(moves, target.destinations, length, number)
+  require is_best_way(moves, way, rest.destinations), way.size == length - 1
+  claim is_best_way(moves, [number] + way, target.destinations)
+
+  after_first_move(moves, target, number, rest, way)
+  prove every other: Way {
+    if makes(moves, other.numbers, target.destinations) {
+      not is_better(other.numbers, [number] + way)
+    }
+  } by {
+    if other.numbers.size == length and other.numbers[0] == number {
+      tail = Way { numbers: other.numbers[1..] }
+      after_first_move(moves, target, number, rest, tail.numbers)
+      prove other.numbers == [number] + tail.numbers
+      prove not is_better(tail.numbers, way)
+      better_halves([number], way, [number], tail.numbers)
+    }
+  }
+}
+
 // A finished search would have found any target that can be made.
 proof fn finished_leaves_out(search: Search, moves: [Permutation], target: Permutation) {
   spec size = target.size()
