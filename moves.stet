@@ -109,6 +109,7 @@ pub fn MoveSet.shortest_way(edit self, target: Permutation, limit: Int) -> Short
   // The search starts again, since keeping it would have added its memory to the group's.
   var search = Search.new(identity(@size).destinations, proof_only(@moves))
   for length in 0..=limit {
+    // No shorter way makes the target, so the first that's found is the best.
     invariant search.is_ready_for(length, target, @moves)
 
     proof finished_leaves_out(search, @moves, target)
@@ -194,7 +195,6 @@ fn MoveSet.answer_without_group(self, target: Permutation, limit: Int) -> Shorte
     invariant search.is_ready_for(length, target, @moves)
 
     proof finished_leaves_out(search, @moves, target)
-    proof next_depth_is_bounded(search, count)
     proof longer_is_not_short(@moves, target, length, limit)
     if search.is_finished() { return none }
 

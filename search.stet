@@ -104,16 +104,13 @@ fn Search.way_of_length(
     @is_ready_for(length + 1, target, moves)
   }
 
-  if length / 2 > @depth {
-    @deepen(moves, proof_only(range_list(0, target.size())))
-    proof growth_is_bounded(old self, self, moves.size)
-  }
-
+  if length / 2 > @depth { @deepen(moves, proof_only(range_list(0, target.size()))) }
   if length % 2 == 0 { return @way_by_halves(target, proof_only(moves)) }
 
   // An odd way is one move and then an even way. Going deeper would find it too, but could multiply
   // the memory by the number of moves.
   for number, move in moves {
+    // No way of this length begins with an earlier move.
     invariant begins_from(moves, target.destinations, length, number)
 
     rest = move.inverse().followed_by(target)
@@ -195,8 +192,6 @@ fn Search.meets_one_deeper(self, target: Permutation, moves: [Permutation]) -> B
     invariant every _, half in halves { 0 <= half.0 < @steps.size and 0 <= half.1 < moves.size }
 
     for number in 0..moves.size {
-      invariant every _, half in halves { 0 <= half.0 < @steps.size and 0 <= half.1 < moves.size }
-
       halves[fingerprint(@one_deeper(at, number, moves))] = (at, number)
     }
   }
@@ -222,9 +217,7 @@ fn Search.one_deeper(self, at: Int, number: Int, moves: [Permutation]) -> List<I
   proved require have_size(moves, size) and @is_sound(moves, range_list(0, size))
   claim is_rearrangement(result) and is_member(moves, size, result)
 
-  proof one_more_move(moves, @way(at), number, range_list(0, size))
   proof way_rearranges(moves, size, @way(at) + [number])
-  proof way_makes_member(moves, size, @way(at) + [number])
   moves[number].destinations_of(@steps.key_at(at))
 }
 

@@ -7,22 +7,6 @@ spec fn Search.is_bounded(self, count: Int) -> Bool {
   @steps.size <= 1 + count * @newest and @steps.size <= ways_up_to(@depth, count)
 }
 
-proof fn next_depth_is_bounded(search: Search, count: Int) {
-  require search.is_bounded(count), count >= 0
-  claim search.steps.size + count * (search.steps.size - search.newest)
-    <= 1 + count * search.steps.size
-  claim 1 + count * search.steps.size <= ways_up_to(search.depth + 1, count)
-}
-
-proof fn growth_is_bounded(earlier: Search, search: Search, count: Int) {
-  require earlier.is_bounded(count), count >= 0
-  require search.depth == earlier.depth + 1, search.newest == earlier.steps.size
-  require search.steps.size <= search.newest + count * (search.newest - earlier.newest)
-  claim search.is_bounded(count)
-
-  next_depth_is_bounded(earlier, count)
-}
-
 proof fn longer_has_more_ways(length: Int, longer: Int, count: Int) {
   require length <= longer, count >= 0
   decreases longer

@@ -135,7 +135,6 @@ proof fn after_first_move(
     prove made_by(moves, [number], size) == move
     left_over_is_all(move, rest.destinations, target.destinations)
     left_over_is_all(move, made_by(moves, way, size), target.destinations)
-    prove makes(moves, way, rest.destinations) == (made_by(moves, way, size) == rest.destinations)
   }
 }
 
@@ -153,7 +152,6 @@ proof fn rest_is_one_shorter(
     if makes(moves, way.numbers, rest.destinations) { way.numbers.size >= length - 1 }
   } by {
     after_first_move(moves, target, number, rest, way.numbers)
-    prove makes(moves, Way { numbers: [number] + way.numbers }.numbers, target.destinations)
   }
 }
 
@@ -177,8 +175,6 @@ proof fn first_move_is_ruled_out(
   } by {
     tail = Way { numbers: way.numbers[1..] }
     after_first_move(moves, target, number, rest, tail.numbers)
-    prove way.numbers == [way.numbers[0]] + tail.numbers
-    prove not makes(moves, tail.numbers, rest.destinations)
   }
 }
 
@@ -195,7 +191,6 @@ proof fn first_move_is_best(
   require is_best_way(moves, way, rest.destinations), way.size == length - 1
   claim is_best_way(moves, [number] + way, target.destinations)
 
-  after_first_move(moves, target, number, rest, way)
   prove every other: Way {
     if makes(moves, other.numbers, target.destinations) {
       not is_better(other.numbers, [number] + way)
@@ -204,9 +199,6 @@ proof fn first_move_is_best(
     if other.numbers.size == length and other.numbers[0] == number {
       tail = Way { numbers: other.numbers[1..] }
       after_first_move(moves, target, number, rest, tail.numbers)
-      prove other.numbers == [number] + tail.numbers
-      prove not is_better(tail.numbers, way)
-      better_halves([number], way, [number], tail.numbers)
     }
   }
 }
