@@ -1,7 +1,7 @@
 # Notes
 
 ## Open questions about the spec
-- Should cycle notation have a way to quote a name? The request for names didn't say what to do with one that's empty, that has a blank, a comma or a parenthesis, or that two positions share. Written as it is, `(id first name)` would read back as something else or not at all, against rule 6. So for now such a name is refused, but only where it's needed: see the last rules below.
+None.
 
 ## Rules that must always hold
 1. A permutation never loses an item or repeats one, and input that would is refused.

@@ -80,7 +80,8 @@ fn main() {
 
 - Cycles start and are ordered by position, and not by name.
 - A word is any run of characters other than parentheses, commas and blanks (space, tab, CR and LF). It has to match a name exactly, so `ID` isn't `id`, and `01` isn't `1`.
-- **There's no quoting.** A name such as `first name`, an empty one, or one that two positions share wouldn't read back, so `named_text` refuses it if its position moves. It does no harm anywhere else in the list. To move such a column, pass a name like `first_name` instead.
+- **There's no quoting.** A name such as `first name`, an empty one, or one that two positions share wouldn't read back, so `named_text` refuses it if its position moves. To move such a column, pass a name like `first_name` instead.
+- **A blank always separates words, so a name with one can be misread without warning.** With the names `id`, `order`, `order id` and `city`, the text `(order id city)` doesn't swap `order id` and `city`. It moves the three columns `order`, `id` and `city`, as `(0 3 1)`, and leaves `order id` alone.
 
 | Failure | When |
 |-|-|

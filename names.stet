@@ -94,7 +94,8 @@ pub fn Permutation.named_text(self, names: [Text]) -> Text fails SizeMismatch | 
 }
 
 // Reads cycle notation whose words are these names. The permutation has a position for each name.
-// A name that the text doesn't use may be anything.
+// A name that the text doesn't use may be anything. A blank always separates words, even if a name
+// has one, so `(order id city)` is three names and never `order id` and `city`.
 pub fn parse_named(names: [Text], text: Str) -> Permutation fails BadNotation | BadWord {
   claim if cycles_written(text.bytes, 0, :words) returns written {
     cycles = cycles_named(names, text.bytes, written)

@@ -112,6 +112,12 @@ test "an odd name only matters to a text that uses it" {
   expect parse_named(names, "(TX GND)") fails :ambiguous("GND")
 }
 
+test "a blank separates words even if a name has it" {
+  names: List<Text> = ["id", "order", "order id", "city"]
+  expect parse_named(names, "(order id city)") == parse(4, "(0 3 1)")
+  expect parse(4, "(2 3)").named_text(names) fails :not_a_word(2)
+}
+
 test "a refused word's message gives the word" {
   expect "{BadWord.unknown("town")}" == `"town" isn't one of the names`
   expect "{BadWord.used_twice("name")}" == `"name" is used twice`
