@@ -40,7 +40,7 @@ None.
 - A move keeps its number even if it's the identity or repeats another. Undoing a move isn't a move.
 - A target that nothing makes is out of reach whatever the limit, and never too far.
 - The limit of a shortest way is trusted, as a size is. Any Int from 0 up will do, and a negative one panics.
-- Making a set of moves does no searching. The first question that needs to know all that the moves can make works that out, and the set remembers it.
+- Making a set of moves does no searching.
 - Where several moves, move numbers or a route's two positions are at fault, the refusal is about the first.
 - A route from a position to itself is still refused if the position is out of range.
 - With names, cycles start and are ordered by position, and not by name.

@@ -127,7 +127,10 @@ fn main() {
 | `set.route(from, to)` | The shortest way that brings the item at `from` to `to`, whatever happens to the rest, or none if no way would. | `BadPosition` |
 
 - Among equally short ways, you get the first in dictionary order.
-- Keep the set in a `var`, and pass it on with `edit`. `count`, `can_reach` and `shortest_way` remember in it what the moves can make, so only the first answer is slow. Its moves never change.
+- Keep the set in a `var`, and pass it on with `edit`. Its moves never change.
+- **A set remembers what its moves can make,** once `count`, `can_reach` or `shortest_way` has had to work that out. After that, counts, reach and `:out_of_reach` are quick.
+- **It doesn't remember ways, routes or searches.** Each shortest way is searched for from the start, and takes about as long as the first did, apart from any counting. Keep an answer if you'll need it again.
+- **Playing takes time by the size times the number of moves in the way.** So a long route can take far longer to play than to find.
 - **The limit is trusted, as a size is.** A long search can outgrow memory, which stops the program, so cap any limit that comes from outside before you pass it. With two moves, each 2 added to the limit can double the time and the memory.
 
 ## When a root is refused
@@ -148,6 +151,7 @@ These times include making the set, and were measured on one core. test/full_siz
 |-|-|
 | Repeats of a random shuffle of a million items | 0.4 s |
 | A route with two moves on a million items, whether it takes 20 moves or a million | 0.2 s |
+| Playing a route of 99,998 moves on 100,000 items, which took 0.02 s to find | 8 to 11 s |
 | The first count or reach on 100 items, with two to four moves | 0.2 to 0.7 s |
 | A thousand more questions about reach | 0.03 s |
 | The count of `(0 1)` and `(0 1 2 …)` on 200 items, and on 300 | 5 s, and 29 s |

@@ -6,6 +6,7 @@ part of permutations
 //
 // Working out all that they can make is slow, and a route or a short way doesn't need it. So the
 // first question that does need it keeps the `group`, which is why some questions edit the set.
+// Searches aren't kept.
 pub type MoveSet { pub readonly size: Size, pub readonly moves: List<Permutation>, group: Group? }
   claim have_size(@moves, @size)
   claim if @group is some(known) { known.describes(@moves, @size) }
@@ -38,7 +39,8 @@ pub fn MoveSet.new(size: Size, take moves: List<Permutation>) -> MoveSet fails S
   MoveSet { size, moves, group: none }
 }
 
-// Returns the permutation that these moves make, from first to last.
+// Returns the permutation that these moves make, from first to last. Each move takes time by the
+// size.
 pub fn MoveSet.play(self, way: [Int]) -> Permutation fails BadMove {
   claim succeeds == is_way(@moves, way)
   claim if succeeds {
