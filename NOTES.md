@@ -1,7 +1,7 @@
 # Notes
 
 ## Open questions about the spec
-None.
+- Should items that no move touches count toward the head start? The rule was to follow from the size and the number of moves alone, so for now they do. With two moves on 12 of 2,000 items, a generous limit therefore adds 0.3 s and 160 MB to a new set's first answer of out of reach, though counting takes 5 ms. A caller can avoid that by asking `can_reach` first.
 
 ## Rules that must always hold
 1. A permutation never loses an item or repeats one, and input that would is refused.

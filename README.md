@@ -131,7 +131,7 @@ fn main() {
 - **A set remembers what its moves can make,** once `count`, `can_reach` or `shortest_way` has had to work that out. After that, counts, reach and `:out_of_reach` are quick.
 - **It doesn't remember ways, routes or searches.** Each shortest way is searched for from the start, and takes about as long as the first did, apart from any counting. Keep an answer if you'll need it again.
 - **Playing takes time by the size times the number of moves in the way.** So a long route can take far longer to play than to find.
-- **The limit is trusted, as a size is.** A long search can outgrow memory, which stops the program, so cap any limit that comes from outside before you pass it. With two moves, each 2 added to the limit can double the time and the memory.
+- **The limit is trusted, as a size is.** A long search can outgrow memory, which stops the program, so cap any limit that comes from outside before you pass it. Each 2 added to the limit can multiply the time and the memory by the number of moves.
 
 ## When a root is refused
 A `NoRoot` has the `length` of some cycles that rule the root out, their `count`, and `multiple_of`, which says how many would be enough. With the same exponent, cycles of that length rule out a root exactly when their count isn't a multiple of it. It names only one length, though others may be at fault too.
@@ -156,12 +156,18 @@ These times include making the set, and were measured on one core. test/full_siz
 | A thousand more questions about reach | 0.03 s |
 | The count of `(0 1)` and `(0 1 2 …)` on 200 items, and on 300 | 5 s, and 29 s |
 | With the riffles on 52 cards, too far with a limit of 30 | 0.05 s, in 32 MB |
-| The same with a limit of 40 | 1.4 s, in 0.9 GB |
-| The same with a limit of 46 | 13 s, in 7 GB |
+| The same with a limit of 40 | 1.8 s, in 0.9 GB |
+| The same with a limit of 46 | 16 s, in 7 GB |
 | Out of reach on 52 cards, with a limit of a billion | 0.01 s |
+| The same on 200 cards | 3 s, in 30 MB |
+| Out of reach of 900 moves on 1,009 items, and of 1,900 on 2,003, with a limit of a billion | 0.06 s in 24 MB, and 0.2 s in 95 MB |
+| A way of 22 riffles on 1,000 cards | 0.05 s, in 33 MB |
 | A way of 4 riffles on a million cards, with a limit of a billion | 0.2 s |
+| The same for 12 riffles | 4 s, in 1.05 GB |
+| With all 8,128 swaps of 128 items, the way to `(0 1)(2 3)(4 5)` | 0.8 s, in 35 MB |
+| The same for the last three swaps that don't overlap, which the search meets last | 18 s, in 35 MB |
 
-Count and reach are for hundreds of items, and not for millions. They keep at least one permutation for each position that an item can get to, and up to about half the size squared. `shortest_way` needs the same work before it can say that a target is out of reach, or that one it hasn't met is too far. It searches first, so a [short way](#which-ways-are-short) is found even on a set that's too large to count.
+Count and reach are for hundreds of items, and not for millions. They usually keep at least one permutation for each position that an item can get to, and up to about half the size squared. `shortest_way` needs the same work before it can say that a target is out of reach, or that one it hasn't met is too far. It searches first, so a [short way](#which-ways-are-short) is found even on a set that's too large to count.
 
 The search keeps what every way of up to half the length makes, with the half rounded down, and stops as soon as it has the answer. If it finds no way, that length is the limit. So a limit costs nothing extra for being longer than the way. A permutation of n items takes about 8 × n + 100 bytes. An odd length keeps no more than the even one below it, but tries every move with each permutation that's kept, so it takes longer.
 
@@ -171,7 +177,7 @@ Nobody can tell beforehand whether a target is near or out of reach. So on a set
 **The head start is (m + 4) × n permutations, or 50,000,000 / n if that's fewer.** On a very large set it's raised, if need be, to m + 1, or to twice the most positions that any one item can get to.
 
 - **A way is short** if the ways of up to half its length number at most the head start with the half rounded down, and at most four times the head start with the half rounded up. The ways of up to k moves number 1 + m + m² + … + mᵏ. A short way is found without counting the set, whatever limit allows it. So is a longer one, if enough of those ways make the same permutations.
-- **The most that a limit can add,** for a target that's out of reach, is the memory of the head start, and the time to make about ten times as many permutations. On up to 5,000 items, that's at most about 400 MB and two seconds, or one more copy of the moves if they take more than that. On more items, it can be 2 × n permutations. The search is dropped before the count begins, so the two never take memory at once.
+- **The most that a limit can add,** for a target that's out of reach, is the memory of the head start, and the time to make twenty times as many permutations. On up to 5,000 items that memory is at most about 400 MB, unless the moves themselves take about as much, and the time has been under a second in every case measured. On more items, the head start can be up to 2 × n permutations. That search is dropped before the count begins, so the two never take memory at once.
 
 | Set | Head start | Its memory | Longest short way |
 |-|-|-|-|
@@ -180,7 +186,9 @@ Nobody can tell beforehand whether a target is near or out of reach. So on a set
 | Two moves on 1,000 items | 6,000 | 49 MB | 23 moves |
 | The 499 swaps of neighbors on 500 items | 100,000 | 410 MB | 3 moves |
 | 900 moves on 1,009 items | 49,554 | 405 MB | 2 moves |
-| Two moves on a million items | 50, but 2,000,000 for the riffles | 400 MB, or more than you have | 9 moves, or 39 for the riffles |
+| Any two moves on a million items | At least 50 | At least 400 MB | At least 9 moves |
+
+The riffles can take a card anywhere, so on a million cards their head start is 2,000,000, and memory runs out before the ways stop being short.
 
 A way that isn't short is still found, but the count comes first, which can take minutes on 400 items. If the limit is odd and a way of one more move would be short, the search also looks for that, so that it can say `:too_far` without counting. For that it keeps some 50 bytes for each longer half, and not its permutation.
 
@@ -216,6 +224,7 @@ A way that isn't short is still found, but the count comes first, which can take
 - A set is made exactly when its moves all have its size, and no question changes them. `play` accepts exactly the numbers of its moves, and makes those moves from first to last.
 - The count is exactly the number of different permutations that the moves can make, and `can_reach` is true exactly when they can make the target. What the set remembers never changes an answer.
 - A way that's found makes the target and is within the limit. No way is shorter, and none as short comes before it in dictionary order.
+- A way that's [short](#which-ways-are-short) is found without counting the set, whatever limit allows it. On more than 5,000 items, this leaves out what the head start gains from the positions that an item can get to.
 - A target that's too far can be made, but not within the limit. One that's out of reach can't be made at all.
 - A route brings the item there, and no shorter way does, nor one as short that comes before it. You get none only if no way would do.
 
@@ -230,7 +239,7 @@ proved.stet states the laws about several calls, and proofs/ has the lemmas.
 - `apply` and `between` take lists of many types, but the rules about them are proved for lists of Text. The tests also try other types, such as floats and records.
 - The proofs rely on the claims of `big` and of Stet's standard library.
 - Whether text is malformed, and at which byte, is defined by grammar.stet, which the proofs take as right. The tests also compare `parse` and `parse_named` with separately written readers.
-- Nothing is proved about time or memory, so a call that's proved to finish may still take too long. REVIEWS.md has cases where `shortest_way` does.
+- Nothing is proved about seconds or bytes, so a call that's proved to finish may still take too long.
 
 ## What's checked as it runs
 `cycle_of` panics if its position is out of range, and `shortest_way` if its limit is negative. No rule above depends on a call checking its own answer. `repeats_to` does compare one power with the target, but it's proved that no other power could match.
@@ -241,6 +250,7 @@ proved.stet states the laws about several calls, and proofs/ has the lemmas.
 - That permutations work as keys.
 - That each call is quick on 200,000 items, and that powers, roots and refusals still are with an exponent of over a million digits. The times above were measured by hand.
 - That names, repeats, routes, counts, reach and shortest ways are quick at the sizes in test/full_size.stet.
-- That a generous limit doesn't slow down a short way or a target that's out of reach. At full size, that's tested only with the two riffles.
+- That the search keeps only the ways of up to half the length or the limit, and that no limit adds more memory than the head start for a target that's out of reach. Both are tested on random sets, and at full size with up to 8,128 and 1,900 moves. The bound on the time that a limit adds is only tested loosely.
+- That the head start is raised for a huge deck's positions, and that one move past an odd limit is too far without counting.
 
 The tests also compare with slow models on every permutation of up to five or six items, and use random ones of up to 255. Repeats are compared for every shuffle and target of up to five items, and counts, reach, ways and routes for random sets of up to three moves on up to five. `parse` is given every text of up to six characters from a set of seven, and `parse_named` every text of up to seven from a set of six, as well as random and damaged text. Every permutation of up to four items is written with every list from a set of seven names, some of which can't be written.

@@ -313,7 +313,7 @@ pub spec fn needs_at_least(moves: [Permutation], destinations: [Int], length: In
 }
 
 // Whether a way of this length is short in any set of `count` moves on `size` items, by the rule in
-// README.md. That rule allows more where an item can get to thousands of positions.
+// README.md. On a huge set, that rule may allow more for the positions that an item can get to.
 pub spec fn is_short(length: Int, count: Int, size: Int) -> Bool {
   head_start = max(min((count + 4) * size, 50_000_000 / max(size, 1)), count + 1)
   ways_up_to(length / 2, count) <= head_start
