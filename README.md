@@ -178,6 +178,7 @@ Nobody can tell beforehand whether a target is near or out of reach. So on a set
 
 - **A way is short** if the ways of up to half its length number at most the head start with the half rounded down, and at most four times the head start with the half rounded up. The ways of up to k moves number 1 + m + m² + … + mᵏ. A short way is found without counting the set, whatever limit allows it. So is a longer one, if enough of those ways make the same permutations.
 - **The most that a limit can add,** for a target that's out of reach, is the memory of the head start, and the time to make twenty times as many permutations. On up to 5,000 items that memory is at most about 400 MB, unless the moves themselves take about as much, and the time has been under a second in every case measured. On more items, the head start can be up to 2 × n permutations. That search is dropped before the count begins, so the two never take memory at once.
+- **Items that no move touches count toward the head start too.** When few of the items move, asking `can_reach` first avoids that cost, since such a set is quick to count.
 
 | Set | Head start | Its memory | Longest short way |
 |-|-|-|-|
