@@ -170,7 +170,9 @@ fn check_short_ways() {
     (1_000, 19, 19),
     (1_000, 19, billion),
     (1_000, 22, 22),
+    (1_000, 23, billion),
     (416, 17, 30),
+    (416, 21, billion),
   ] {
     (deck, way) = (riffles(cards), List.filled(length, 1))
     check_way("{length} riffles of {cards} cards", deck, deck.play(way), limit, :found(way))

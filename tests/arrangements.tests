@@ -14,6 +14,11 @@ test "lists that aren't arrangements of the same distinct items are refused" {
   expect permutations.between([1, 2, 3], [3, 4, 1]) fails :missing_after(1)
 }
 
+test "a repeat in the second arrangement is named first, and then the earliest fault in the first" {
+  expect permutations.between([1, 1, 2], [3, 4, 4]) fails :repeated_after(2)
+  expect permutations.between([9, 1, 1], [1, 2, 3]) fails :missing_after(0)
+}
+
 test "a refusal says which item is at fault" {
   expect "{BadArrangement.repeated_before(2)}"
     == "item 2 of the first arrangement repeats an earlier one"

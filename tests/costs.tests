@@ -2,7 +2,7 @@
 import permutations { MoveSet, Permutation, ShortestWay, parse }
 import random
 import tasks
-import ./helpers { affine_moves, shuffled, ways_up_to }
+import ./helpers { affine_moves, move_set, shuffled, ways_up_to }
 
 // Affine moves on this many items are quick to count, yet make thousands of permutations.
 const size = 61
@@ -65,4 +65,13 @@ test "no limit adds more than the head start, if the target is out of reach" (se
   for limit in [rng.below(20), Int.max_value()] {
     expect ask_keeping(head_start(set), set, parse(size, "(0 1)"), limit) == :out_of_reach
   }
+}
+
+// The head start goes by all 2,000 items, so a search on a new set would take about 160 MB.
+test "asking about reach first avoids the head start when few of the items move" {
+  expect tasks.isolated(limits: tasks.Limits { memory: 20_000_000 }, () => {
+    var set = move_set(2_000, ["(0 1)", "(0 1 2 3 4 5 6 7 8 9 10 11)"])
+    target = parse(2_000, "(0 12)")
+    (set.can_reach(target), set.shortest_way(target, 1_000_000_000))
+  }) == (false, :out_of_reach)
 }

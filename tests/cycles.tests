@@ -39,6 +39,11 @@ test "cycles that overlap or leave the range are refused" {
   expect permutations.from_cycles(3, [[0, -1]]) fails :out_of_range(-1)
 }
 
+test "of several faults in the cycles, the first is named" {
+  expect permutations.from_cycles(3, [[0, 0], [7]]) fails :repeated(0)
+  expect permutations.from_cycles(3, [[7], [0, 0]]) fails :out_of_range(7)
+}
+
 test "the cycles rebuild the permutation" {
   size = each(0..=6)
   for p in all_of_size(size) { expect permutations.from_cycles(size, p.cycles()) == p }

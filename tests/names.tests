@@ -18,6 +18,12 @@ test "cycles start and are ordered by position, and not by name" {
   expect parse(4, "(0 3)(1 2)").named_text(["Z", "Y", "X", "W"]) == "(Z W)(Y X)"
 }
 
+test "numbers and names of several digits are written in order of position" {
+  p = parse(12, "(11 2 10)(9 1)")
+  expect "{p}" == "(1 9)(2 10 11)"
+  expect p.named_text(List.filled_by(12, i => "{i + 1}")) == "(2 10)(3 11 12)"
+}
+
 test "the identity is written with no names" {
   expect identity(2).named_text(["a", "b"]) == "()"
   expect identity(0).named_text([]) == "()"

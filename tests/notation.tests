@@ -37,6 +37,10 @@ test "notation with bad positions is refused" {
   expect permutations.parse(3, "(0 1)(1 2)") fails :repeated(1)
 }
 
+test "bad notation is refused before any bad position" {
+  expect permutations.parse(3, "(9 9") fails BadNotation { at: 4 }
+}
+
 test "what's printed reads back" (size: u8, seed: u32) {
   p = shuffled(size, seed)
   expect permutations.parse(size, "{p}") == p

@@ -6,6 +6,11 @@ test "relabeling renames the positions in the cycles" {
   expect "{p.relabeled(of([4, 2, 3, 0, 1]))}" == "(0 1)(2 3 4)"
 }
 
+test "of several relabelings, the same one is always chosen" {
+  (p, target) = (permutations.parse(8, "(0 1)"), permutations.parse(8, "(0 7)"))
+  expect p.relabeling_to(target) == permutations.parse(8, "(1 7 6 5 4 3 2)")
+}
+
 test "permutations of different sizes aren't relabelings of each other" {
   expect of([1, 0]).relabeling_to(of([1, 0, 2])) is none
   expect of([1, 0]).relabeled(of([0, 1, 2])) fails SizeMismatch { expected: 2, found: 3 }

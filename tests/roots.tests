@@ -10,6 +10,13 @@ test "a cycle whose length shares no factor with the exponent needs no partner" 
   expect "{permutations.parse(5, "(0 1 2 3 4)").root(2)}" == "(0 3 1 4 2)"
 }
 
+test "of several roots, the same one is always chosen" {
+  swaps = permutations.parse(8, "(0 1)(2 3)(4 5)(6 7)")
+  expect "{swaps.root(2)}" == "(0 4 1 5)(2 6 3 7)"
+  expect "{swaps.root(4)}" == "(0 2 4 6 1 3 5 7)"
+  expect "{permutations.parse(5, "(0 1 2 3 4)").root(-2)}" == "(0 2 4 1 3)"
+}
+
 test "a refusal names the cycles that rule a root out" {
   expect with_cycle_lengths([3, 2]).root(2) fails NoRoot { length: 2, count: 1, multiple_of: 2 }
 
@@ -17,6 +24,11 @@ test "a refusal names the cycles that rule a root out" {
   expect with_cycle_lengths([2, 2]).root(4) fails NoRoot { length: 2, count: 2, multiple_of: 4 }
   expect "{NoRoot { length: 2, count: 3, multiple_of: 2 }}"
     == "there's no such root: the number of cycles of length 2 is 3, and would have to be a multiple of 2"
+}
+
+test "of several lengths that rule a root out, the one at the lowest position is named" {
+  expect with_cycle_lengths([4, 2]).root(2) fails NoRoot { length: 4, count: 1, multiple_of: 2 }
+  expect with_cycle_lengths([2, 4]).root(2) fails NoRoot { length: 2, count: 1, multiple_of: 2 }
 }
 
 test "a refusal is as exact for an exponent that's negative, zero or big" {

@@ -12,6 +12,10 @@ test "a swap outside the range is refused" {
   expect permutations.from_swaps(3, [(0, -1)]) fails :out_of_range(-1)
 }
 
+test "if both of a swap's positions are out of range, the first is named" {
+  expect permutations.from_swaps(3, [(5, -1)]) fails :out_of_range(5)
+}
+
 test "making the swaps on a list applies the permutation" (items: List<Text>, seed: u32) {
   p = shuffled(items.size, seed)
   var swapped = copy items

@@ -11,6 +11,18 @@ test "the shortest way is the first in dictionary order, if it's within the limi
   expect swaps.shortest_way(identity(3), 0) == :found([])
 }
 
+test "a way of odd length is the same before and after the count" {
+  var wires = move_set(6, ["(0 1)", "(1 2)", "(2 3)", "(3 4)", "(4 5)"])
+  if each(false, true) { expect "{wires.count()}" == "720" }
+  to_ends: List<Int> = [0, 1, 2, 3, 4, 3, 2, 1, 0]
+  to_reversed: List<Int> = [0, 1, 0, 2, 1, 0, 3, 2, 1, 0, 4, 3, 2, 1, 0]
+  (target, way) = each(("(0 5)", to_ends), ("(0 5)(1 4)(2 3)", to_reversed))
+
+  var other = copy wires
+  expect wires.shortest_way(parse(6, target), way.size) == :found(way)
+  expect other.shortest_way(parse(6, target), way.size - 1) == :too_far
+}
+
 test "a target that nothing makes is out of reach, whatever the limit" {
   var turns = move_set(4, ["(0 1 2)", "(1 2 3)"])
   expect turns.shortest_way(parse(4, "(0 1)"), each(0, 10, Int.max_value())) == :out_of_reach
