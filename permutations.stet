@@ -10,7 +10,7 @@ import big
 import ./arithmetic
 
 part arrangements, cycles, cycle_index, grammar, names, notation, powers, relabeling, roots, swaps
-part groups, moves, search
+part groups, head_start, moves, search, shortest_way, ways
 part proofs/cosets, proofs/counting, proofs/growing, proofs/listing, proofs/making
 part proofs/matching, proofs/meeting, proofs/naming, proofs/reading, proofs/refusal
 part proofs/repeats, proofs/searching, proofs/sifting, proofs/swapping, proofs/weaving
@@ -121,6 +121,22 @@ pub fn Permutation.apply<T: Copy>(self, items: [T]) -> List<T> fails SizeMismatc
   @sources().map(from => items[from])
 }
 
+// The same as `then`, for permutations that are known to have the same size.
+fn Permutation.followed_by(self, next: Permutation) -> Permutation {
+  proved require next.size() == @size()
+  claim result.destinations == sent(@destinations, next.destinations)
+
+  Permutation { destinations: next.destinations_of(@destinations) }
+}
+
+// Returns where the items at these positions go.
+fn Permutation.destinations_of(self, positions: [Int]) -> List<Int> {
+  proved require every position in positions { 0 <= position < @size() }
+  claim result == sent(positions, @destinations)
+
+  positions.map(position => @destinations[position])
+}
+
 fn Permutation.check_size(self, found: Size) fails SizeMismatch {
   if found != @size() { fail SizeMismatch { expected: @size(), found } }
 }
@@ -158,6 +174,12 @@ pub spec fn are_different_positions(positions: [Int], size: Int) -> Bool {
 // Whether a list of n positions has each of `0..n` once.
 pub spec fn is_rearrangement(positions: [Int]) -> Bool {
   are_different_positions(positions, positions.size)
+}
+
+// Where the items at these positions go. If they're a permutation's destinations, then the result
+// is that permutation followed by the other.
+spec fn sent(positions: [Int], destinations: [Int]) -> [Int] {
+  positions.map(position => destinations.get(position) else position)
 }
 
 // Whether `after` is `before` with each item moved to its destination.
