@@ -2,12 +2,16 @@
 // halves that a breadth-first search has found, so that search only goes half as deep. A way of odd
 // length is one move and then an even way.
 //
-// A search could go on for ever if the target is out of reach, and only the set's group can tell
+// A search could go on forever if the target is out of reach, and only the set's group can tell
 // that. But the group is slow to work out, so the search first gets a head start without it.
 part of permutations
 
 // The answer to `shortest_way`. A target that's `too_far` can be made, but not within the limit.
 pub type ShortestWay = found(List<Int>) | too_far | out_of_reach
+
+// How a search by lengths ended. It's `past_limit` once it has ruled out every length that's
+// allowed. It has `stopped` if it ran out of head start, or of new placings, before that.
+type Ending = found(List<Int>) | past_limit | stopped
 
 // Looks for the shortest way to make the target in at most `limit` moves. Of equally short ones, it
 // finds the first in dictionary order. The limit is trusted, and a long search can outgrow memory.
@@ -38,20 +42,10 @@ pub fn MoveSet.shortest_way(edit self, target: Permutation, limit: Int) -> Short
 
   // The search starts again, since keeping it would have added its memory to the group's.
   var search = Search.new(identity(@size).destinations, proof_only(@moves))
-  for length in 0..=limit {
-    // No shorter way makes the target, so the first that's found is the best.
-    invariant search.is_ready_for(length, target, @moves)
-
-    proof finished_leaves_out(search, @moves, target)
-    if search.way_of_length(length, target, @moves) is some(way) { return :found(way) }
-  }
-
-  :too_far
+  if search.try_lengths(target, limit, @moves) is :found(way) { :found(way) } else { :too_far }
 }
 
 // Searches as far as the head start allows, and returns none if that doesn't settle the answer.
-// Each step's cost is checked before it's taken, since one step can multiply it by the number of
-// moves.
 fn MoveSet.answer_without_group(self, target: Permutation, limit: Int) -> ShortestWay? {
   proved require limit >= 0 and target.size() == @size
   claim match result {
@@ -62,24 +56,44 @@ fn MoveSet.answer_without_group(self, target: Permutation, limit: Int) -> Shorte
     none => has_no_short_way(@moves, target, limit)
   }
 
-  (head_start, count) = (@head_start(), @moves.size)
+  head_start = @head_start()
   var search = Search.new(identity(@size).destinations, proof_only(@moves))
-  for length in 0..=limit {
-    invariant search.is_ready_for(length, target, @moves)
+  match search.try_lengths(target, limit, @moves, head_start) {
+    :found(way) => :found(way)
+    :past_limit if search.meets_just_past(limit, target, @moves, head_start) => :too_far
+    :past_limit | :stopped => none
+  }
+}
 
-    proof finished_leaves_out(search, @moves, target)
-    proof longer_is_not_short(@moves, target, length, limit)
-    if search.is_finished() { return none }
-
-    // An odd length keeps nothing and costs only time, so it's allowed more.
-    if length % 2 == 1 and search.tries_one_deeper(count) > 4 * head_start { return none }
-    if length / 2 > search.depth and search.keeps_one_deeper(count) > head_start { return none }
-    if search.way_of_length(length, target, @moves) is some(way) { return :found(way) }
+// Tries each length in turn, from 0 to the limit. If it's given a head start, it stays within that.
+fn Search.try_lengths(
+  edit self,
+  target: Permutation,
+  limit: Int,
+  moves: [Permutation],
+  head_start: HeadStart? = none,
+) -> Ending {
+  proved require limit >= 0 and @is_ready_for(0, target, moves)
+  proved require if head_start is some(given) { given.fits_short_ways(moves.size, target.size()) }
+  claim match result {
+    :found(way) => way.size <= limit and is_best_way(moves, way, target.destinations)
+    :past_limit => @is_ready_for(limit + 1, target, moves)
+    :stopped => has_no_short_way(moves, target, limit)
+      and (head_start is not none or not can_make(moves, target.destinations))
   }
 
-  // Meeting the target just past an odd limit shows that it's in reach.
-  can_look_past = limit % 2 == 1 and search.keeps_one_deeper(count) <= head_start
-  if can_look_past and search.meets_one_deeper(target, @moves) { :too_far } else { none }
+  for length in 0..=limit {
+    // No shorter way makes the target, so the first that's found is the best.
+    invariant @is_ready_for(length, target, moves)
+
+    proof finished_leaves_out(self, moves, target)
+    proof longer_is_not_short(moves, target, length, limit)
+    if @is_finished() { return :stopped }
+    if head_start is some(given) and not given.allows(length, self, moves.size) { return :stopped }
+    if @way_of_length(length, target, moves) is some(way) { return :found(way) }
+  }
+
+  :past_limit
 }
 
 // Returns the first way of this length to the target, once the shorter lengths have been tried in
@@ -170,6 +184,23 @@ fn Search.way_by_halves(
   }
 
   best
+}
+
+// Once a search has passed an odd limit, this looks for a way of one more move, if the head start
+// allows that length. Meeting the target there shows that it's too far, with no need for the group.
+fn Search.meets_just_past(
+  self,
+  limit: Int,
+  target: Permutation,
+  moves: [Permutation],
+  head_start: HeadStart,
+) -> Bool {
+  proved require @is_ready_for(limit + 1, target, moves)
+  claim if result { can_make(moves, target.destinations) }
+
+  limit % 2 == 1
+    and head_start.allows(limit + 1, self, moves.size)
+    and @meets_one_deeper(target, moves)
 }
 
 // Says whether the target is made by two halves that are each one move deeper than the search. It

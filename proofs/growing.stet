@@ -7,6 +7,16 @@ spec fn Search.is_bounded(self, count: Int) -> Bool {
   @steps.size <= 1 + count * @newest and @steps.size <= ways_up_to(@depth, count)
 }
 
+// Whether it has room for a way of two moves, and for the halves of every way that's short.
+spec fn HeadStart.fits_short_ways(self, count: Int, size: Int) -> Bool {
+  @max_kept > count and every length: arithmetic.Whole {
+    if is_short(length.value, count, size) {
+      ways_up_to(length.value / 2, count) <= @max_kept
+        and ways_up_to((length.value + 1) / 2, count) <= @max_tried
+    }
+  }
+}
+
 proof fn longer_has_more_ways(length: Int, longer: Int, count: Int) {
   require length <= longer, count >= 0
   decreases longer
