@@ -245,10 +245,17 @@ fn Search.one_deeper(self, at: Int, number: Int, moves: [Permutation]) -> List<I
   moves[number].destinations_of(@steps.key_at(at))
 }
 
+// 2^64 divided by the golden ratio, a usual multiplier for hashes. It's odd, so multiplying by it
+// loses nothing, and its bits have no pattern, so it spreads small numbers far apart.
+const golden_multiplier: u64 = 0x9e37_79b9_7f4a_7c15
+
+// Every placing has the same positions, so this has to depend on their order, as a sum wouldn't.
+// Multiplying carries each bit only upward, and the shift brings the high half back down to be
+// mixed again. A clash can't make an answer wrong, but may leave it waiting for the group.
 fn fingerprint(placing: [Int]) -> u64 {
   var mixed: u64 = 0
   for position in placing {
-    mixed = (mixed ^ (mixed >> 32) ^ u64.wrap(position)) *% 0x9e37_79b9_7f4a_7c15
+    mixed = (mixed ^ (mixed >> 32) ^ u64.wrap(position)) *% golden_multiplier
   }
 
   mixed
