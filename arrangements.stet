@@ -36,10 +36,7 @@ pub fn between<T: Key + Copy>(before: [T], after: [T]) -> Permutation
     }
   }
 
-  if after.size != before.size {
-    fail SizeMismatch { expected: before.size, found: after.size }
-  }
-
+  check_size(before.size, after.size)
   var positions = Map<T, Int>()
   for at, item in after {
     invariant every i in 0..at { positions.get(after[i]) == i }

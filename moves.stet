@@ -29,9 +29,7 @@ pub fn MoveSet.new(size: Size, take moves: List<Permutation>) -> MoveSet fails S
     expected == size and found != size and any move in old moves { move.size() == found }
   }
 
-  for move in moves {
-    if move.size() != size { fail SizeMismatch { expected: size, found: move.size() } }
-  }
+  for move in moves { check_size(size, move.size()) }
 
   MoveSet { size, moves, group: none }
 }
@@ -72,7 +70,7 @@ pub fn MoveSet.can_reach(edit self, target: Permutation) -> Bool fails SizeMisma
   claim if succeeds { result == can_make(@moves, target.destinations) }
   claim if fails SizeMismatch { expected, found } { expected == @size and found == target.size() }
 
-  @check_size(target)
+  check_size(@size, target.size())
   @work_out_group()
   proof group_makes_the_same(@known_group(), @moves, @size, target.destinations)
   @known_group().has(target)
@@ -129,10 +127,6 @@ pub fn MoveSet.route(self, from: Int, to: Int) -> List<Int>? fails BadPosition {
     search.deepen(@moves, proof_only([from]))
     proof one_item_has_few_placings(search, @moves, @size, from)
   }
-}
-
-fn MoveSet.check_size(self, target: Permutation) fails SizeMismatch {
-  if target.size() != @size { fail SizeMismatch { expected: @size, found: target.size() } }
 }
 
 fn MoveSet.work_out_group(edit self) {

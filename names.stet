@@ -61,7 +61,7 @@ pub fn Permutation.named_text(self, names: [Text]) -> Text fails SizeMismatch | 
     fails BadName(bad) and bad.is_true_of(names, @destinations)
   }
 
-  @check_size(names.size)
+  check_size(@size(), names.size)
   bearers = bearers_by_name(names)
   for position, name in names {
     invariant every earlier in 0..position {

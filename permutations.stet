@@ -107,8 +107,8 @@ pub fn Permutation.then(self, next: Permutation) -> Permutation fails SizeMismat
 
   claim if fails SizeMismatch { expected, found } { expected == @size() and found == next.size() }
 
-  @check_size(next.size())
-  Permutation { destinations: @destinations.map(to => next.destinations[to]) }
+  check_size(@size(), next.size())
+  @followed_by(next)
 }
 
 // Returns a copy of the items, rearranged.
@@ -117,7 +117,7 @@ pub fn Permutation.apply<T: Copy>(self, items: [T]) -> List<T> fails SizeMismatc
   claim if succeeds { moves(@destinations, items, result) }
   claim if fails SizeMismatch { expected, found } { expected == @size() and found == items.size }
 
-  @check_size(items.size)
+  check_size(@size(), items.size)
   @sources().map(from => items[from])
 }
 
@@ -137,8 +137,8 @@ fn Permutation.destinations_of(self, positions: [Int]) -> List<Int> {
   positions.map(position => @destinations[position])
 }
 
-fn Permutation.check_size(self, found: Size) fails SizeMismatch {
-  if found != @size() { fail SizeMismatch { expected: @size(), found } }
+fn check_size(expected: Size, found: Size) fails SizeMismatch {
+  if found != expected { fail SizeMismatch { expected, found } }
 }
 
 fn check_positions(positions: [Int], size: Size) fails BadPosition {

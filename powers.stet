@@ -96,7 +96,7 @@ pub fn Permutation.repeats_to(self, target: Permutation) -> big.Integer? fails S
 
   claim if fails SizeMismatch { expected, found } { expected == @size() and found == target.size() }
 
-  @check_size(target.size())
+  check_size(@size(), target.size())
   index = @cycle_index()
 
   // How far the target turns the first cycle of each length leaves one power that it could be.

@@ -11,7 +11,7 @@ pub fn Permutation.relabeled(self, labels: Permutation) -> Permutation fails Siz
 
   claim if fails SizeMismatch { expected, found } { expected == @size() and found == labels.size() }
 
-  @check_size(labels.size())
+  check_size(@size(), labels.size())
   labels.inverse().then(self).then(labels)
 }
 

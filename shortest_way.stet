@@ -35,7 +35,7 @@ pub fn MoveSet.shortest_way(edit self, target: Permutation, limit: Int) -> Short
 
   claim if fails SizeMismatch { expected, found } { expected == @size and found == target.size() }
 
-  @check_size(target)
+  check_size(@size, target.size())
 
   if @group is none and @answer_without_group(target, limit) is some(answer) { return answer }
   if not @can_reach(target) { return :out_of_reach }
