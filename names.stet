@@ -74,21 +74,8 @@ pub fn Permutation.named_text(self, names: [Text]) -> Text fails SizeMismatch | 
   }
 
   cycles = @cycles()
-  if cycles.is_empty() { return "()" }
-  var text = ""
-  for cycle in cycles {
-    spec before = text.bytes
-    for i, position in cycle {
-      invariant text.bytes
-        == if i == 0 { before } else { before + "(".bytes + printed_names(names, cycle[..i]) }
-
-      text.add("{if i == 0 { "(" } else { " " }}{names[position]}")
-    }
-
-    text.add(")")
-  }
-
-  proof named_cycles_read_back(names, text.bytes, 0, cycles)
+  text = write_cycles(cycles, names)
+  proof if not cycles.is_empty() { named_cycles_read_back(names, text.bytes, 0, cycles) }
   proof numerals_print_as_cycles(names, cycles)
   text
 }

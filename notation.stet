@@ -24,23 +24,52 @@ Permutation is Shown {
       and is_made_of(@destinations, written)
 
     cycles = @cycles()
-    if cycles.is_empty() { return "()" }
-    var text = ""
-    for cycle in cycles {
-      spec before = text.bytes
-      for i, position in cycle {
-        invariant text.bytes
-          == if i == 0 { before } else { before + "(".bytes + printed_positions(cycle[..i]) }
-
-        text.add("{if i == 0 { "(" } else { " " }}{position}")
-      }
-
-      text.add(")")
-    }
-
-    proof cycles_read_back(text.bytes, 0, cycles)
+    text = write_cycles(cycles, none)
+    proof if not cycles.is_empty() { cycles_read_back(text.bytes, 0, cycles) }
     text
   }
+}
+
+// Writes each position as its name, or as its number if there are no names. It's inline so that
+// neither caller tests for names at every position.
+inline fn write_cycles(cycles: [List<Int>], names: [Text]?) -> Text {
+  proved require every cycle in cycles {
+    cycle.size > 0
+      and if names is some(given) {
+        every position in cycle { 0 <= position < given.size }
+      }
+  }
+
+  claim result.bytes == if cycles.is_empty() { "()".bytes } else { printed_as(names, cycles) }
+
+  if cycles.is_empty() { return "()" }
+  var text = ""
+  for at, cycle in cycles {
+    invariant text.bytes == printed_as(names, cycles[..at])
+
+    spec before = text.bytes
+    for i, position in cycle {
+      invariant text.bytes
+        == if i == 0 { before } else { before + "(".bytes + printed_labels(names, cycle[..i]) }
+
+      text.add(if i == 0 { "(" } else { " " })
+      if names is some(given) { text.add(given[position]) } else { text.add("{position}") }
+    }
+
+    text.add(")")
+  }
+
+  text
+}
+
+// How some cycles are printed, with or without names.
+spec fn printed_as(names: [Text]?, cycles: [List<Int>]) -> [u8] {
+  if names is some(given) { printed_with(given, cycles) } else { printed_cycles(cycles) }
+}
+
+// The same, for the positions inside one cycle.
+spec fn printed_labels(names: [Text]?, positions: [Int]) -> [u8] {
+  if names is some(given) { printed_names(given, positions) } else { printed_positions(positions) }
 }
 
 // Reads cycle notation, in which spaces or commas separate the positions. It needs the size, since
