@@ -2,8 +2,8 @@
 // It fails if an answer is wrong, or takes far more time or memory than it should.
 import big
 import permutations { MoveSet, Permutation, ShortestWay, parse }
-import random
 import tasks
+import ../tests/samples { affine_move, riffles, shuffled }
 
 const million = 1_000_000
 const billion = 1_000_000_000
@@ -44,18 +44,6 @@ fn check_way(
   }
 }
 
-fn shuffled(size: Size, seed: u32) -> Permutation {
-  var positions = List.filled_by(size, i => i), rng = random.new(seed)
-  rng.shuffle(edit positions)
-  permutations.from_destinations(positions)
-}
-
-fn riffles(cards: Size) -> MoveSet {
-  out_riffle = List.filled_by(cards, i => if i == cards - 1 { i } else { 2 * i % (cards - 1) })
-  in_riffle = List.filled_by(cards, i => (2 * i + 1) % (cards + 1))
-  MoveSet(cards, [out_riffle, in_riffle].map(list => permutations.from_destinations(list)))
-}
-
 fn swap_and_turn(size: Size) -> MoveSet {
   turn = permutations.from_cycles(size, [List.filled_by(size, i => i)])
   MoveSet(size, [permutations.from_swaps(size, [(0, 1)]), turn])
@@ -75,11 +63,10 @@ fn neighbor_swaps(size: Size) -> MoveSet {
   MoveSet(size, List.filled_by(size - 1, i => permutations.from_swaps(size, [(i, i + 1)])))
 }
 
-// Each move multiplies a position and adds to it, modulo a prime size.
-fn affine_moves(size: Size, count: Size) -> MoveSet {
-  MoveSet(size, List.filled_by(count, k => {
-    permutations.from_destinations(List.filled_by(size, i => ((k + 2) * i + k * k) % size))
-  }))
+// Affine moves on a prime size, which are the same in every run so that their times can be
+// compared.
+fn fixed_affine_moves(size: Size, count: Size) -> MoveSet {
+  MoveSet(size, List.filled_by(count, k => affine_move(size, k + 2, k * k)))
 }
 
 fn check_repeats() {
@@ -188,7 +175,7 @@ fn check_short_ways() {
 
 fn check_out_of_reach() {
   for (size, count) in [(1_009, 900), (2_003, 1_900)] {
-    (set, swap) = (affine_moves(size, count), parse(size, "(0 1)"))
+    (set, swap) = (fixed_affine_moves(size, count), parse(size, "(0 1)"))
     for limit in [2, billion] {
       check_way("Out of reach of {count} affine moves", set, swap, limit, :out_of_reach, 150)
     }
@@ -203,7 +190,7 @@ fn check_head_starts() {
   var count = 1
   while count < size - 1 {
     megabytes = min((count + 4) * size * size, 50 * million) * 8 / million + 50
-    set = affine_moves(size, count)
+    set = fixed_affine_moves(size, count)
     check_way("Out of reach of {count} affine moves", set, swap, billion, :out_of_reach, megabytes)
     count += 1 + count / 2
   }

@@ -1,5 +1,5 @@
 import permutations { BadArrangement, SizeMismatch }
-import ./helpers { shuffled }
+import ./samples { shuffled }
 
 test "two headers give the reordering for every row" {
   reorder = permutations.between(["id", "name", "city"], ["city", "id", "name"])

@@ -1,5 +1,6 @@
 import permutations { SizeMismatch }
-import ./helpers { all_of_size, of, shuffled }
+import ./helpers { all_of_size }
+import ./samples { of, shuffled }
 
 test "destinations say where each item goes, and sources say where it comes from" {
   expect permutations.from_destinations([2, 0, 1]).apply(['a', 'b', 'c']) == ['b', 'c', 'a']

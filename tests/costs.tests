@@ -2,7 +2,8 @@
 import permutations { MoveSet, Permutation, ShortestWay, parse }
 import random
 import tasks
-import ./helpers { affine_moves, move_set, shuffled, ways_up_to }
+import ./helpers { move_set, random_affine_moves, ways_up_to }
+import ./samples { shuffled }
 
 // Affine moves on this many items are quick to count, yet make thousands of permutations.
 const size = 61
@@ -29,7 +30,7 @@ fn ask_keeping(kept: Int, set: MoveSet, target: Permutation, limit: Int) -> Shor
 test "the search keeps the ways of up to half the length or the limit, rounded down" (seed: u32) {
   var rng = random.new(seed)
   count = 2 + rng.below(each(4, 20, 60))
-  var set = affine_moves(size, count, seed)
+  var set = random_affine_moves(size, count, seed)
   if each(false, true) { _ = set.count() }
 
   var length = 1
@@ -61,7 +62,7 @@ test "the longest way that's short is found without counting" (seed: u32) {
 
 test "no limit adds more than the head start, if the target is out of reach" (seed: u32) {
   var rng = random.new(seed)
-  set = affine_moves(size, 1 + rng.below(each(4, 20, 100, 300)), seed)
+  set = random_affine_moves(size, 1 + rng.below(each(4, 20, 100, 300)), seed)
   for limit in [rng.below(20), Int.max_value()] {
     expect ask_keeping(head_start(set), set, parse(size, "(0 1)"), limit) == :out_of_reach
   }

@@ -1,7 +1,8 @@
 import permutations
 import sim
 import tasks
-import ./helpers { all_of_size, of, shuffled }
+import ./helpers { all_of_size }
+import ./samples { of, shuffled }
 
 test "cycles start at their lowest position, and leave out what doesn't move" {
   p = of([5, 1, 4, 2, 3, 0, 6])

@@ -1,5 +1,6 @@
 import permutations { MoveSet, Permutation }
 import random
+import ./samples { affine_move, of }
 
 // Returns every permutation of this size.
 pub fn all_of_size(size: Size) -> List<Permutation> {
@@ -13,18 +14,6 @@ pub fn all_of_size(size: Size) -> List<Permutation> {
   }
 
   lists.map(list => of(list))
-}
-
-// Returns a random permutation, which is the same for the same seed.
-pub fn shuffled(size: Size, seed: u32) -> Permutation {
-  var positions = List.filled_by(size, i => i), rng = random.new(seed)
-  rng.shuffle(edit positions)
-  of(positions)
-}
-
-// Returns the permutation with these destinations, which have to be valid.
-pub fn of(destinations: [Int]) -> Permutation {
-  permutations.from_destinations(destinations) catch e { panic("{e}") }
 }
 
 // A slow model of a power, which applies the permutation or its inverse one time after another.
@@ -54,13 +43,6 @@ pub fn move_set(size: Size, moves: [Str]) -> MoveSet {
   MoveSet(size, moves.map(move => permutations.parse(size, move))) catch e { panic("{e}") }
 }
 
-// Returns the out-riffle as move 0 and the in-riffle as move 1, on an even number of cards.
-pub fn riffles(cards: Size) -> MoveSet {
-  out_riffle = of(List.filled_by(cards, i => if i == cards - 1 { i } else { 2 * i % (cards - 1) }))
-  in_riffle = of(List.filled_by(cards, i => (2 * i + 1) % (cards + 1)))
-  MoveSet(cards, [out_riffle, in_riffle]) catch e { panic("{e}") }
-}
-
 // Returns a set of random moves. Each has at most two cycles and may leave some positions alone, so
 // that many of the sets leave targets out of reach.
 pub fn random_moves(size: Size, count: Size, seed: u32) -> MoveSet {
@@ -76,13 +58,12 @@ pub fn random_moves(size: Size, count: Size, seed: u32) -> MoveSet {
   MoveSet(size, moves)
 }
 
-// Returns a set of random moves that each multiply a position and add to it, modulo a prime size.
-// None of their ways can swap just two of many items.
-pub fn affine_moves(size: Size, count: Size, seed: u32) -> MoveSet {
+// Returns a set of affine moves on a prime size, with random factors and offsets.
+pub fn random_affine_moves(size: Size, count: Size, seed: u32) -> MoveSet {
   var rng = random.new(seed)
   MoveSet(size, List.filled_by(count, _ => {
     (factor, offset) = (1 + rng.below(size - 1), rng.below(size))
-    of(List.filled_by(size, i => (factor * i + offset) % size))
+    affine_move(size, factor, offset)
   }))
 }
 

@@ -1,7 +1,8 @@
 // At this size, work that grew with the square of the size would run out of time.
 import big
 import permutations { NoRoot, Permutation }
-import ./helpers { shuffled, with_cycle_lengths }
+import ./helpers { with_cycle_lengths }
+import ./samples { shuffled }
 
 const size = 200_000
 

@@ -1,5 +1,6 @@
 import permutations { BadMove, MoveSet, SizeMismatch, identity, parse }
-import ./helpers { move_set, riffles, shuffled }
+import ./helpers { move_set }
+import ./samples { riffles, shuffled }
 
 test "moves are played from first to last" {
   swaps = move_set(3, ["(0 1)", "(1 2)"])

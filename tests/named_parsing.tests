@@ -1,6 +1,7 @@
 // Compares the calls with names to slow models that share no code with them, for any names at all.
 import permutations { BadName, BadNotation, BadWord, Permutation, SizeMismatch }
-import ./helpers { all_of_size, shuffled }
+import ./helpers { all_of_size }
+import ./samples { shuffled }
 
 type Outcome = moves(List<Int>) | bad_notation(Int) | bad_word(BadWord)
 

@@ -1,6 +1,6 @@
 import permutations { BadName, BadNotation, BadWord, SizeMismatch }
 import permutations { between, identity, parse, parse_named }
-import ./helpers { shuffled }
+import ./samples { shuffled }
 
 const columns: List<Text> = ["id", "name", "city"]
 const pins: List<Text> = ["TX+", "TX-", "RX+", "p4", "p5", "RX-", "p7", "p8"]

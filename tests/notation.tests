@@ -1,5 +1,5 @@
 import permutations { BadNotation }
-import ./helpers { of, shuffled }
+import ./samples { of, shuffled }
 
 test "a permutation prints in cycle notation" {
   expect "{of([5, 1, 4, 2, 3, 0, 6])}" == "(0 5)(2 4 3)"

@@ -1,6 +1,7 @@
 import big
 import permutations
-import ./helpers { all_of_size, of, repeated, shuffled, with_cycle_lengths }
+import ./helpers { all_of_size, repeated, with_cycle_lengths }
+import ./samples { of, shuffled }
 
 test "a power is the same as repeating, forward or backward" {
   for p in all_of_size(each(0..=5)) {

@@ -1,6 +1,7 @@
 import big
 import permutations { MoveSet, SizeMismatch, identity, parse }
-import ./helpers { all_of_size, best_ways, move_set, of, random_moves, riffles, shuffled }
+import ./helpers { all_of_size, best_ways, move_set, random_moves }
+import ./samples { of, riffles, shuffled }
 
 fn count_of(take set: MoveSet) -> Text { "{set.count()}" }
 

@@ -1,5 +1,6 @@
 import permutations { SizeMismatch }
-import ./helpers { all_of_size, of, shuffled }
+import ./helpers { all_of_size }
+import ./samples { of, shuffled }
 
 test "relabeling renames the positions in the cycles" {
   p = permutations.parse(5, "(0 1 2)(3 4)")

@@ -1,6 +1,7 @@
 import big
 import permutations { Permutation, SizeMismatch, identity, parse }
-import ./helpers { all_of_size, shuffled, with_cycle_lengths }
+import ./helpers { all_of_size, with_cycle_lengths }
+import ./samples { shuffled }
 
 // A slow model, which repeats the shuffle until it meets the target or is back where it began.
 fn slow_repeats(p: Permutation, target: Permutation) -> big.Integer? {

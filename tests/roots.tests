@@ -1,6 +1,7 @@
 import big
 import permutations { NoRoot, Permutation }
-import ./helpers { all_of_size, repeated, shuffled, with_cycle_lengths }
+import ./helpers { all_of_size, repeated, with_cycle_lengths }
+import ./samples { shuffled }
 
 test "two swaps are woven into one cycle of four" {
   expect "{permutations.parse(5, "(0 1)(2 3)").root(2)}" == "(0 2 1 3)"

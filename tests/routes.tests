@@ -1,4 +1,5 @@
-import ./helpers { best_ways, move_set, random_moves, riffles }
+import ./helpers { best_ways, move_set, random_moves }
+import ./samples { riffles }
 
 test "a route takes the first of two equal moves, and never undoes one" {
   moves = move_set(6, ["()", "(0 1 2 3 4)", "(0 1 2 3 4)"])

@@ -1,5 +1,6 @@
 import permutations { Parity, Permutation }
-import ./helpers { all_of_size, of, shuffled }
+import ./helpers { all_of_size }
+import ./samples { of, shuffled }
 
 test "swaps are made from first to last" {
   expect of([1, 2, 0, 3]).swaps() == [(0, 2), (1, 2)]

@@ -1,7 +1,8 @@
 import permutations { SizeMismatch, identity, parse }
 import sim
 import tasks
-import ./helpers { all_of_size, best_ways, move_set, of, random_moves, riffles }
+import ./helpers { all_of_size, best_ways, move_set, random_moves }
+import ./samples { of, riffles }
 
 test "the shortest way is the first in dictionary order, if it's within the limit" {
   var swaps = move_set(3, ["(0 1)", "(1 2)"])
