@@ -1,5 +1,8 @@
-// Prints the times of repeats, moves and names, at the sizes that README.md gives times for.
-// It fails if an answer is wrong, or takes far more time or memory than it should.
+// Checks README.md's rules about time and memory at full size, with a function for each rule, and
+// prints the times. It fails if an answer is wrong, or takes far more than it should.
+//
+// This is in test/ because that's where `stet test --scripts` looks for programs to build and run,
+// with a real clock. The ordinary tests are in tests/, and their time is simulated.
 import big
 import permutations { MoveSet, Permutation, ShortestWay, parse }
 import tasks
@@ -33,9 +36,10 @@ fn check_way(
   limit: Int,
   expected: ShortestWay,
   megabytes: Int = 100,
+  time: Duration = time_limit,
 ) {
   question = "{name}, with a limit of {limit.with_commas()}"
-  limits = tasks.Limits { cpu: :total(time_limit), memory: megabytes * million }
+  limits = tasks.Limits { cpu: :total(time), memory: megabytes * million }
   check(question, () => tasks.isolated(limits: limits, () => {
     var asked = copy set
     asked.shortest_way(target, limit) == expected
@@ -69,7 +73,7 @@ fn fixed_affine_moves(size: Size, count: Size) -> MoveSet {
   MoveSet(size, List.filled_by(count, k => affine_move(size, k + 2, k * k)))
 }
 
-fn check_repeats() {
+fn check_repeats_are_quick() {
   var cycles = List<List<Int>>(), start = 0
   for length in 1..1414 {
     cycles.push(List.filled_by(length, i => start + i))
@@ -86,7 +90,7 @@ fn check_repeats() {
   }
 }
 
-fn check_routes() {
+fn check_routes_are_quick() {
   check("A route on a million cards", () => {
     riffles(million).route(0, 999_999) == List.filled_by(20, i => (999_999 >> (19 - i)) & 1)
   })
@@ -96,7 +100,7 @@ fn check_routes() {
   })
 }
 
-fn check_counts() {
+fn check_counts_are_quick() {
   var factorial = big.Integer.from_int(1)
   for n in 1..=100 { factorial = factorial.mul_int(n) }
 
@@ -112,27 +116,11 @@ fn check_counts() {
   })
 }
 
-fn check_ways() {
-  outer_cards = permutations.from_swaps(52, [(0, 51)])
-  check("Too far on 52 cards, with a limit of 30", () => {
-    var deck = riffles(52)
-    deck.shortest_way(outer_cards, 30) == :too_far
-  })
+// The search keeps only the ways of up to half the length or the limit, rounded down. Rounding up
+// would take gigabytes for these swaps.
+fn check_search_keeps_half() {
+  check_way("Too far on 52 cards", riffles(52), parse(52, "(0 51)"), 30, :too_far)
 
-  top_cards = permutations.from_swaps(52, [(0, 1)])
-  check("Out of reach on 52 cards, with a limit of a billion", () => {
-    var deck = riffles(52)
-    deck.shortest_way(top_cards, 1_000_000_000) == :out_of_reach
-  })
-
-  var large_deck = riffles(million)
-  target = large_deck.play([1, 0, 1, 1])
-  check("A way of 4 moves on a million cards, with a limit of a billion", () => {
-    large_deck.shortest_way(target, 1_000_000_000) == :found([1, 0, 1, 1])
-  })
-}
-
-fn check_odd_ways() {
   three = "(0 1)(2 3)(4 5)"
   for limit in [3, billion] {
     check_way("3 swaps of 128 items", all_swaps(128), parse(128, three), limit, :found([
@@ -151,8 +139,10 @@ fn check_odd_ways() {
   check_way("4 swaps of 64 items", swaps, parse(64, "{three}(6 7)"), 3, :too_far)
 }
 
-// Counting any of these sets would take a minute or more.
-fn check_short_ways() {
+// A short way is found without counting the set, whatever limit allows it. Counting any of these
+// sets would take a minute or more.
+fn check_short_ways_need_no_count() {
+  // The longest short ways are 23 riffles of 1,000 cards, and 21 of 416.
   for (cards, length, limit) in [
     (1_000, 19, 19),
     (1_000, 19, billion),
@@ -162,41 +152,51 @@ fn check_short_ways() {
     (416, 21, billion),
   ] {
     (deck, way) = (riffles(cards), List.filled(length, 1))
-    check_way("{length} riffles of {cards} cards", deck, deck.play(way), limit, :found(way))
+    name = "{length} riffles of {cards} cards"
+    check_way(name, deck, deck.play(way), limit, :found(way), time: 1s)
   }
 
   three = parse(500, "(5 6)(20 21)(40 41)")
   check_way("3 swaps of 500 wires", neighbor_swaps(500), three, 3, :found([5, 20, 40]))
 
-  (large_deck, twelve) = (riffles(million), List.filled(12, 1))
-  target = large_deck.play(twelve)
-  check_way("12 riffles of a million cards", large_deck, target, billion, :found(twelve), 1_100)
+  large_deck = riffles(million)
+  four: List<Int> = [1, 0, 1, 1]
+  for (way, megabytes) in [(four, 150), (List.filled(12, 1), 1_100)] {
+    name = "{way.size} riffles of a million cards"
+    check_way(name, large_deck, large_deck.play(way), billion, :found(way), megabytes)
+  }
 }
 
-fn check_out_of_reach() {
-  for (size, count) in [(1_009, 900), (2_003, 1_900)] {
-    (set, swap) = (fixed_affine_moves(size, count), parse(size, "(0 1)"))
-    for limit in [2, billion] {
-      check_way("Out of reach of {count} affine moves", set, swap, limit, :out_of_reach, 150)
-    }
+// For a target that's out of reach, no limit adds more memory than the head start, however many
+// moves the set has.
+fn check_limit_adds_only_head_start() {
+  for cards in [52, 200] {
+    swap = parse(cards, "(0 1)")
+    check_way("Out of reach on {cards} cards", riffles(cards), swap, billion, :out_of_reach)
   }
 
-  check_way("Out of reach on 200 cards", riffles(200), parse(200, "(0 1)"), billion, :out_of_reach)
-}
-
-// On this many items, README.md's head start is at most 400 MB with any number of moves.
-fn check_head_starts() {
-  (size, swap) = (1_009, parse(1_009, "(0 1)"))
+  // On this many items, README.md's head start is at most 400 MB with any number of moves.
+  size = 1_009
   var count = 1
   while count < size - 1 {
     megabytes = min((count + 4) * size * size, 50 * million) * 8 / million + 50
-    set = fixed_affine_moves(size, count)
-    check_way("Out of reach of {count} affine moves", set, swap, billion, :out_of_reach, megabytes)
+    check_affine_out_of_reach(size, count, billion, megabytes)
     count += 1 + count / 2
+  }
+
+  // With this many moves, the ways of two outnumber the head start, so none of them is kept.
+  for limit in [2, billion] {
+    check_affine_out_of_reach(1_009, 900, limit, 150)
+    check_affine_out_of_reach(2_003, 1_900, limit, 150)
   }
 }
 
-fn check_names() {
+fn check_affine_out_of_reach(size: Size, count: Size, limit: Int, megabytes: Int) {
+  (set, swap) = (fixed_affine_moves(size, count), parse(size, "(0 1)"))
+  check_way("Out of reach of {count} affine moves", set, swap, limit, :out_of_reach, megabytes)
+}
+
+fn check_names_are_quick() {
   names = List.filled_by(million, i => "c{i}")
   turn = permutations.from_destinations(List.filled_by(million, i => (i + 1) % million))
   forward = "({names.join(" ")})"
@@ -218,13 +218,11 @@ fn check_names() {
 }
 
 fn main() {
-  check_repeats()
-  check_routes()
-  check_counts()
-  check_ways()
-  check_odd_ways()
-  check_head_starts()
-  check_out_of_reach()
-  check_short_ways()
-  check_names()
+  check_repeats_are_quick()
+  check_routes_are_quick()
+  check_counts_are_quick()
+  check_search_keeps_half()
+  check_limit_adds_only_head_start()
+  check_short_ways_need_no_count()
+  check_names_are_quick()
 }
