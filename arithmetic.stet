@@ -1,4 +1,5 @@
-// The number theory that powers, orders and roots need.
+// Number theory on big integers: remainders, common divisors and multiples, and the Chinese
+// remainder theorem. It knows nothing about permutations.
 import big
 
 // Returns a remainder that's never negative.

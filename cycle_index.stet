@@ -1,5 +1,5 @@
-// Sorts a permutation's cycles by length, and records where each position is among them. Powers,
-// roots and relabelings are all read from this index, one position at a time.
+// Sorts a permutation's cycles by length, and records where each position is among them. Each call
+// that needs all of a permutation's cycles reads them from this index.
 part of permutations
 
 // A position is item `offset` of its cycle, and `rank` cycles of the same length come before that.

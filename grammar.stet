@@ -1,5 +1,5 @@
-// What cycle notation means, a byte at a time. The claims in notation.stet compare the real reader
-// and printer with this, so it shares no code or character set with them.
+// What cycle notation means, a byte at a time. The claims in notation.stet and names.stet compare
+// the real reader and printer with this, so it shares no code or character set with them.
 part of permutations
 
 // The text stops being cycle notation at this byte.

@@ -1,7 +1,7 @@
 // Cycle notation, such as "(0 5)(2 4 3)". Positions count from 0, and the identity is "()".
 part of permutations
 
-const spaces = ascii_set(" \t\r\n")
+const blanks = ascii_set(" \t\r\n")
 const separators = ascii_set(" \t\r\n,")
 const delimiters = ascii_set(" \t\r\n,()")
 const digits = ascii_set("0123456789")
@@ -72,7 +72,7 @@ spec fn printed_labels(names: [Text]?, positions: [Int]) -> [u8] {
   if names is some(given) { printed_names(given, positions) } else { printed_positions(positions) }
 }
 
-// Reads cycle notation, in which spaces or commas separate the positions. It needs the size, since
+// Reads cycle notation, in which blanks or commas separate the positions. It needs the size, since
 // the notation leaves out the positions that don't move.
 pub fn parse(size: Size, text: Str) -> Permutation fails BadNotation | BadPosition {
   claim if cycles_written(text.bytes, 0, :numbers) returns written {
@@ -97,8 +97,8 @@ inline fn read_cycles(text: [u8], labels: Labels) -> List<List<Int>> fails BadNo
   claim if succeeds { whole == result }
   claim if fails BadNotation { at: wrong } { whole fails mistake and mistake.at == wrong }
 
-  var cycles = List<List<Int>>(), at: Size = text.skip(0, spaces)
-  proof passes_spaces(text, 0, at, labels)
+  var cycles = List<List<Int>>(), at: Size = text.skip(0, blanks)
+  proof passes_blanks(text, 0, at, labels)
   while at < text.size {
     spec rest = cycles_written(text, at, labels)
 
@@ -108,8 +108,8 @@ inline fn read_cycles(text: [u8], labels: Labels) -> List<List<Int>> fails BadNo
     decreases text.size - at
 
     cycles.push(read_cycle(text, edit at, labels))
-    proof passes_spaces(text, at, text.skip(at, spaces), labels)
-    at = text.skip(at, spaces)
+    proof passes_blanks(text, at, text.skip(at, blanks), labels)
+    at = text.skip(at, blanks)
   }
 
   cycles

@@ -1,5 +1,8 @@
-// Shows that joining two of a search's ways misses no way of up to twice its depth. Cut any such
-// way in two, and exchange each half for the one that the search kept.
+// Shows that trying the lengths in turn finds the best way, whether its length is even or odd.
+//
+// Joining two of a search's ways misses no way of up to twice its depth. Cut any such way in two,
+// and exchange each half for the one that the search kept. A way of odd length is a first move and
+// then an even way to what's left, so the earliest move that leaves such a way begins the best.
 part of permutations
 
 // Whether the placing at one index, followed by that at another, is the target.

@@ -2,7 +2,7 @@
 part of permutations
 
 // The reader passes over a whole run of bytes where the grammar takes one at a time.
-proof fn passes_spaces(text: [u8], from: Int, to: Int, labels: Labels) {
+proof fn passes_blanks(text: [u8], from: Int, to: Int, labels: Labels) {
   require 0 <= from <= to <= text.size, every at in from..to { is_blank_byte(text[at]) }
   decreases to - from
   claim if cycles_written(text, from, labels) returns cycles {
@@ -13,7 +13,7 @@ proof fn passes_spaces(text: [u8], from: Int, to: Int, labels: Labels) {
     cycles_written(text, to, labels) fails mistake
   }
 
-  if from < to { passes_spaces(text, from + 1, to, labels) }
+  if from < to { passes_blanks(text, from + 1, to, labels) }
 }
 
 proof fn passes_separators(text: [u8], from: Int, to: Int, labels: Labels) {

@@ -1,4 +1,4 @@
-// Lemmas about repeating a permutation, which the proofs of powers and roots share.
+// Lemmas about repeating a permutation: repeats add up, and turn each cycle by their remainder.
 part of permutations
 
 // One more repeat is one more move, even from a negative number.
