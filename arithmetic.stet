@@ -29,12 +29,18 @@ fn divide(number: big.Integer, divisor: Int) -> big.Division {
 // it, under that modulus. If the divisor is 1, the multiplier is the number's inverse.
 pub data Common { divisor: Int, multiplier: Int }
 
+pub spec fn Common.is_of(self, number: Int, modulus: Int) -> Bool {
+  0 < @divisor <= modulus
+    and 0 <= @multiplier < modulus
+    and modulus % @divisor == 0
+    and number % @divisor == 0
+    and (@multiplier * number - @divisor) % modulus == 0
+}
+
 // The extended Euclidean algorithm.
 pub fn common(number: big.Integer, modulus: Int) -> Common {
   require modulus > 0
-  claim 0 < result.divisor <= modulus and 0 <= result.multiplier < modulus
-  claim modulus % result.divisor == 0 and number.value() % result.divisor == 0
-  claim (result.multiplier * number.value() - result.divisor) % modulus == 0
+  claim result.is_of(number.value(), modulus)
 
   var a = modulus, b = remainder(number, modulus), a_multiplier = 0, b_multiplier = 1
 

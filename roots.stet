@@ -135,31 +135,34 @@ fn plan_weave(length: Int, count: Int, times: big.Integer) -> Weave fails NoRoot
   // Each factor that the exponent shares with the length multiplies the strands. What's left of the
   // exponent then has an inverse, which is the turn. The strands at least double each time, so even
   // a huge exponent, or 0, takes at most 63 passes.
-  var strands = 1, rounds = copy times
-  loop {
-    invariant strands > 0 and rounds.value() * strands == times.value()
+  var strands = 1, common = arithmetic.common(times, length)
+  spec var rounds = times.value()
+  while common.divisor != 1 {
+    invariant strands > 0 and rounds * strands == times.value()
+    invariant common.is_of(rounds, length)
 
     // No root could do with fewer strands, which is what makes a refusal right.
     invariant are_strands_needed(strands, length, times.value())
     decreases Int.max_value() - strands
 
-    common = arithmetic.common(rounds, length)
-    if common.divisor == 1 {
-      prove every other: arithmetic.Whole {
-        if are_strands_needed(other.value, length, times.value()) { other.value <= strands }
-      } by {
-        no_more_strands_needed(strands, rounds.value(), common.multiplier, length, other.value)
-      }
-
-      if count % strands != 0 { fail NoRoot { length, count, multiple_of: strands } }
-      return Weave { strands, stride: count / strands, turn: common.multiplier }
-    }
-
     proof more_strands_needed(strands, common.divisor, length, times.value())
     strands = strands.checked_mul(common.divisor)
       else fail NoRoot { length, count, multiple_of: none }
-    rounds = arithmetic.without_factor(rounds, common.divisor)
+
+    // Dividing the whole exponent each time saves keeping a copy of it, which may be huge.
+    left = arithmetic.without_factor(times, strands)
+    spec rounds = left.value()
+    common = arithmetic.common(left, length)
   }
+
+  prove every other: arithmetic.Whole {
+    if are_strands_needed(other.value, length, times.value()) { other.value <= strands }
+  } by {
+    no_more_strands_needed(strands, rounds, common.multiplier, length, other.value)
+  }
+
+  if count % strands != 0 { fail NoRoot { length, count, multiple_of: strands } }
+  Weave { strands, stride: count / strands, turn: common.multiplier }
 }
 
 inline fn CycleIndex.next_in_weave(self, place: Place, weave: Weave) -> Int {
