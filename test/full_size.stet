@@ -73,6 +73,16 @@ fn fixed_affine_moves(size: Size, count: Size) -> MoveSet {
   MoveSet(size, List.filled_by(count, k => affine_move(size, k + 2, k * k)))
 }
 
+// `stet prove` takes this script as a program of its own. If it never called `between`, which is
+// generic, that function's invariants would be listed as not proved for it.
+fn check_between_is_quick() {
+  (before, shuffle) = (List.filled_by(million, i => "c{i}"), shuffled(million, 1))
+  after = shuffle.apply(before)
+  check("Between arrangements of a million items", () => {
+    permutations.between(before, after) == shuffle
+  })
+}
+
 fn check_repeats_are_quick() {
   var cycles = List<List<Int>>(), start = 0
   for length in 1..1414 {
@@ -218,6 +228,7 @@ fn check_names_are_quick() {
 }
 
 fn main() {
+  check_between_is_quick()
   check_repeats_are_quick()
   check_routes_are_quick()
   check_counts_are_quick()
