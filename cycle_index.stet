@@ -17,8 +17,10 @@ fn Permutation.cycle_index(self) -> CycleIndex {
 
   var index = CycleIndex { by_length: Map(), places: List.filled(@size(), unvisited) }
   for start in 0..@size() {
-    // The index has whole cycles, which cover at least the positions before this one.
+    // The index has only whole cycles.
     invariant index.is_right_so_far(@destinations) and index.starts_lowest()
+
+    // They cover the positions before this one, so a new cycle starts at its lowest.
     invariant every position in 0..start { index.places[position] != unvisited }
 
     if index.places[start] == unvisited { index.add(@cycle_of(start), proof_only(@destinations)) }

@@ -22,8 +22,10 @@ fn Group.new(generators: [Permutation], size: ProofOnly<Size>) -> Group {
 
   var group = Group.trivial
   for at, generator in generators {
-    // The group has nothing that the generators can't make, and has each of them so far.
+    // The group has nothing that the generators can't make.
     invariant group.is_right(size) and can_make_all(generators, size, group.generators())
+
+    // It has each of them so far.
     invariant can_make_all(group.generators(), size, generators[..at])
 
     spec before = group.generators()

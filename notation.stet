@@ -44,9 +44,7 @@ inline fn write_cycles(cycles: [List<Int>], names: [Text]?) -> Text {
 
   if cycles.is_empty() { return "()" }
   var text = ""
-  for at, cycle in cycles {
-    invariant text.bytes == printed_as(names, cycles[..at])
-
+  for cycle in cycles {
     spec before = text.bytes
     for i, position in cycle {
       invariant text.bytes

@@ -61,11 +61,7 @@ pub fn Permutation.order(self) -> big.Integer {
       if brings_all_back(@destinations, times.value) { times.value % order.value() == 0 }
     }
 
-    spec before = order.value()
     order = arithmetic.least_common_multiple(order, length)
-    prove every done, _ in index.by_length {
-      if before % done == 0 { order.value() % done == 0 }
-    }
 
     // To bring this length's cycles back, any number of repeats has to be whole laps of them.
     prove every times: arithmetic.Whole {

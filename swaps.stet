@@ -53,6 +53,8 @@ pub fn Permutation.swaps(self) -> List<(Int, Int)> {
     spec before = destinations
     sources.swap(at, destinations[at])
     destinations.swap(at, from)
+
+    // This is the very swap that `swaps_left` counts next.
     prove destinations == exchanged(before, at, before[at])
     swaps.push((at, from))
   }

@@ -111,10 +111,6 @@ proof fn members_are_listed(group: Group, size: Int) {
     } by {
       members_are_covered(level, size, other.positions)
     }
-  } else {
-    prove every other: Placing {
-      if is_member([], size, other.positions) { other.positions == range_list(0, size) }
-    }
   }
 }
 

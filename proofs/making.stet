@@ -115,8 +115,7 @@ proof fn factorial_brings_back(destinations: [Int], position: Int) {
     prove every later in 0..visits.size {
       every earlier in 0..later { visits[earlier] != visits[later] }
     } by {
-      repeats_add(destinations, position, later, -earlier)
-      repeats_add(destinations, position, earlier, -earlier)
+      // If two visits were the same, undoing the earlier one's repeats would bring the item back.
       if visits[earlier] == visits[later] {
         factorial_returns(destinations, position, later - earlier, size)
       }

@@ -160,7 +160,11 @@ proof fn relabeling_keeps_cycles(
     // The same argument, from the target back to the original.
     times = target_index.places[labels[b]].offset - target_index.places[labels[a]].offset
     reaches_along_cycle(target, target_index, labels[a], labels[b])
+
+    // The repeats that take one label to the other also take `a` to `b`.
     relabels_repeats(labels, original, target, a, times)
+
+    // Repeats never take an item out of its cycle.
     stays_in_indexed_cycle(original, index, a, times)
   }
 }

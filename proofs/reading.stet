@@ -84,6 +84,4 @@ proof fn position_reads_back(text: [u8], from: Int, to: Int, position: Int) {
 
   spec rest = rest_of_cycle(text, to, :numbers)
   claim rest_of_cycle(text, from, :numbers) == ([position] + rest.0, rest.1)
-
-  prove every at in from..to { text[at] == decimal(position)[at - from] }
 }

@@ -71,6 +71,8 @@ proof fn refusal_is_right(power: [Int], times: Int, refusal: NoRoot) {
 
   if refusal.multiple_of is some(strands) {
     uneven_count_has_no_root(power, refusal.length, refusal.count, times, strands)
+
+    // The multiple is needed of every power, and not just of this one.
     powers_have_multiple(refusal.length, times, strands)
   } else {
     // The same argument holds for a number of strands that's too large for an Int.
@@ -80,7 +82,10 @@ proof fn refusal_is_right(power: [Int], times: Int, refusal: NoRoot) {
         has_no_root(power, times) and is_length_ruled_out(refusal.length, times)
       }
     } by {
+      // The count is above 0 and below the strands, so it isn't a multiple of them.
       uneven_count_has_no_root(power, refusal.length, refusal.count, times, strands.value)
+
+      // Nor could any other count of these cycles be, apart from 0.
       powers_have_none(refusal.length, times, strands.value)
     }
   }

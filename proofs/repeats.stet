@@ -129,8 +129,6 @@ proof fn returns_after_whole_laps(
   cycle = index.by_length[place.length][place.rank]
   turn = if times % cycle.size < 0 { times % cycle.size + cycle.size } else { times % cycle.size }
   turns_cycle(destinations, cycle, place.offset, turn, times)
-  turned = place.offset + turn
-  prove turned % cycle.size == if turned < cycle.size { turned } else { turned - cycle.size }
 }
 
 // Where some repeats take the start of a cycle tells their remainder.

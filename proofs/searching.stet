@@ -152,9 +152,7 @@ proof fn covers_one_more(earlier: Search, search: Search, moves: [Permutation], 
       search.matches(placed(moves, way.numbers, start), way.numbers)
     }
   } by {
-    if way.numbers.size <= earlier.depth {
-      prove earlier.matches(placed(moves, way.numbers, start), way.numbers)
-    } else {
+    if way.numbers.size > earlier.depth {
       shorter = way.numbers[..way.numbers.size - 1]
       number = way.numbers[way.numbers.size - 1]
       at = kept_for(earlier, moves, start, shorter)

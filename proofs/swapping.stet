@@ -47,7 +47,6 @@ proof fn one_swap_counts_once(destinations: [Int], at: Int, a: Int, b: Int) {
   rest = exchanged(destinations, at, to)
   swapped_rest = exchanged(swapped, at, swapped[at])
   prove if to == at { rest == destinations }
-  prove if swapped[at] == at { swapped_rest == swapped }
   other = if a == at { b } else { a }
   if a != at and b != at {
     one_swap_counts_once(rest, at + 1, a, b)
