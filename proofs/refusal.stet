@@ -70,6 +70,7 @@ proof fn refusal_is_right(power: [Int], times: Int, refusal: NoRoot) {
   claim has_no_root(power, times) and refusal.is_true_of(power, times)
 
   if refusal.multiple_of is some(strands) {
+    // A root would share these cycles out evenly among its rings.
     uneven_count_has_no_root(power, refusal.length, refusal.count, times, strands)
 
     // The multiple is needed of every power, and not just of this one.
