@@ -1,7 +1,10 @@
 # permutations
-Rearrangements as values, for Stet programs. Build one from positions, cycles, swaps or two arrangements, and then apply it, compose it, invert it, or take its powers and roots. With a set of them as moves, ask what they can reach, and the shortest way there.
+This package lets a Stet program treat a rearrangement, such as a new order of columns, a card shuffle or a change of wiring, as a value called a *permutation*. You can apply one to a list, undo it, combine it with another, repeat it any number of times, or find one that makes it when repeated. If you have several as moves, you can ask what they can reach, and the shortest way there.
 
-Add the package to your project with `stet add PATH/TO/THIS/FOLDER local/permutations`, and import it:
+The main rules about its answers are [proved](#whats-proved). For example, no item is ever lost, an inverse always restores the list, and a root is refused only if there isn't one. Its speed, its memory and the wording of its messages are [only tested](#whats-only-tested).
+
+## Getting started
+Add the package to your project with `stet add PATH/TO/THIS/FOLDER local/permutations`. This program reorders a row to match a new header and puts it back, and then takes a power and a root of a shuffle. The comments show what it prints.
 
 ```stet
 import local/permutations
@@ -32,6 +35,8 @@ demo/main.stet is a longer example, with columns, cards and wires. Build it with
 - Permutations can be compared with `==`, and used as keys. They print in cycle notation.
 
 ## Calls
+These functions build a permutation.
+
 | To build one | From | Fails with |
 |-|-|-|
 | `identity(size)` | Nothing. It moves no item. | |
@@ -43,12 +48,14 @@ demo/main.stet is a longer example, with columns, cards and wires. Build it with
 | `from_swaps(size, [(0, 1), (1, 2)])` | Swaps, which may overlap. | `BadPosition` |
 | `between(before, after)` | Two arrangements of the same distinct items. | `SizeMismatch`, `BadArrangement` |
 
+These are its methods.
+
 | On a permutation `p` | Returns |
 |-|-|
 | `p.apply(items)` | A rearranged copy of the items. |
 | `p.then(q)`, `p.inverse()` | `p` followed by `q`, and the permutation that undoes `p`. |
 | `p.power(times)` | `p` repeated, or its inverse if `times` is negative. `big_power` takes a `big.Integer`. |
-| `p.root(times)` | A permutation whose `power(times)` is `p`. If there's none, it fails with a `NoRoot` that names one length of cycle at fault, as described below. `big_root` takes a `big.Integer`. |
+| `p.root(times)` | A permutation whose `power(times)` is `p`. If there's none, it fails with a `NoRoot` that names [one length of cycle at fault](#when-a-root-is-refused). `big_root` takes a `big.Integer`. |
 | `p.repeats_to(target)` | The fewest repeats, 0 or more, that make the target, as a `big.Integer`, or none if no number would. |
 | `p.order()` | The fewest repeats that bring every item back, as a `big.Integer`. |
 | `p.swaps()`, `p.parity()` | The fewest swaps that make `p`, and whether their number is `:even` or `:odd`. |
@@ -59,6 +66,13 @@ demo/main.stet is a longer example, with columns, cards and wires. Build it with
 | `p.relabeled(labels)` | `p` with each position in its cycles renamed by `labels`. |
 | `p.relabeling_to(q)` | Labels that turn `p` into `q`, or none if their cycle lengths differ. |
 | `p.size()`, `p.destinations`, `p.sources()` | Its size, and its positions in either form. |
+
+## When a root is refused
+A `NoRoot` has the `length` of some cycles that rule the root out, their `count`, and `multiple_of`, which says how many would be enough. With the same exponent, cycles of that length rule out a root exactly when their count isn't a multiple of it. It names only one length, though others may be at fault too.
+
+`multiple_of` is the largest divisor of the exponent, taken without its sign, whose prime factors all divide the length. So an 8th root needs the swaps to number a multiple of 8, however many there are now, and a 20th root needs a multiple of 4 cycles of length 6.
+
+It's an `Int?`, and is none if the exponent is 0 or that divisor is too large for an Int. Then no permutation with a cycle of that length has such a root, and the message ends "and would have to be 0".
 
 ## Names
 To write or read cycle notation with your own names, pass a list with one for each position, beginning with position 0. A permutation doesn't keep them.
@@ -128,72 +142,16 @@ fn main() {
 
 - Among equally short ways, you get the first in dictionary order.
 - Keep the set in a `var`, and pass it on with `edit`. Its moves never change.
+- **Count and reach are for hundreds of items, and not for millions.** A route or a [short way](#which-ways-are-short) needs neither, and is found on much larger sets. [Time and memory](#time-and-memory) has the details.
 - **A set remembers what its moves can make,** once `count`, `can_reach` or `shortest_way` has had to work that out. After that, counts, reach and `:out_of_reach` are quick.
 - **It doesn't remember ways, routes or searches.** Each shortest way is searched for from the start, and takes about as long as the first did, apart from any counting. Keep an answer if you'll need it again.
 - **Playing takes time by the size times the number of moves in the way.** So a long route can take far longer to play than to find.
 - **The limit is trusted, as a size is.** A long search can outgrow memory, which stops the program, so cap any limit that comes from outside before you pass it. Each 2 added to the limit can multiply the time and the memory by the number of moves.
-
-## When a root is refused
-A `NoRoot` has the `length` of some cycles that rule the root out, their `count`, and `multiple_of`, which says how many would be enough. With the same exponent, cycles of that length rule out a root exactly when their count isn't a multiple of it. It names only one length, though others may be at fault too.
-
-`multiple_of` is the largest divisor of the exponent, taken without its sign, whose prime factors all divide the length. So an 8th root needs the swaps to number a multiple of 8, however many there are now, and a 20th root needs a multiple of 4 cycles of length 6.
-
-It's an `Int?`, and is none if the exponent is 0 or that divisor is too large for an Int. Then no permutation with a cycle of that length has such a root, and the message ends "and would have to be 0".
-
-## Time and memory
-For the calls on a permutation, time and memory grow in proportion to the size. A power or a root of ten million randomly shuffled items takes about two seconds. The exponent is divided for each different cycle length, and not for each item, so thousands of digits add hardly anything. A million digits added about a second for ten million items with 4,472 different lengths.
-
-Writing or reading one cycle through a million names takes about 0.3 s, and writing a random shuffle of them and reading it back takes about 0.9 s. Each call goes through all the names, however few of them the text has.
-
-These times include making the set, and were measured on one core. test/full_size.stet prints most of them.
-
-| Question | Time |
-|-|-|
-| Repeats of a random shuffle of a million items | 0.4 s |
-| A route with two moves on a million items, whether it takes 20 moves or a million | 0.2 s |
-| Playing a route of 99,998 moves on 100,000 items, which took 0.02 s to find | 8 to 11 s |
-| The first count or reach on 100 items, with two to four moves | 0.2 to 0.7 s |
-| A thousand more questions about reach | 0.03 s |
-| The count of `(0 1)` and `(0 1 2 …)` on 200 items, and on 300 | 5 s, and 29 s |
-| With the riffles on 52 cards, too far with a limit of 30 | 0.05 s, in 32 MB |
-| The same with a limit of 40 | 1.8 s, in 0.9 GB |
-| The same with a limit of 46 | 16 s, in 7 GB |
-| Out of reach on 52 cards, with a limit of a billion | 0.01 s |
-| The same on 200 cards | 3 s, in 30 MB |
-| Out of reach of 900 moves on 1,009 items, and of 1,900 on 2,003, with a limit of a billion | 0.06 s in 24 MB, and 0.2 s in 95 MB |
-| A way of 22 riffles on 1,000 cards | 0.05 s, in 33 MB |
-| A way of 4 riffles on a million cards, with a limit of a billion | 0.2 s |
-| The same for 12 riffles | 4 s, in 1.05 GB |
-| With all 8,128 swaps of 128 items, the way to `(0 1)(2 3)(4 5)` | 0.8 s, in 35 MB |
-| The same for the last three swaps that don't overlap, which the search meets last | 18 s, in 35 MB |
-
-Count and reach are for hundreds of items, and not for millions. They usually keep at least one permutation for each position that an item can get to, and up to about half the size squared. `shortest_way` needs the same work before it can say that a target is out of reach, or that one it hasn't met is too far. It searches first, so a [short way](#which-ways-are-short) is found even on a set that's too large to count.
-
-The search keeps what every way of up to half the length makes, with the half rounded down, and stops as soon as it has the answer. If it finds no way, that length is the limit. So a limit costs nothing extra for being longer than the way. A permutation of n items takes about 8 × n + 100 bytes. An odd length keeps no more than the even one below it, but tries every move with each permutation that's kept, so it takes longer.
-
-### Which ways are short
-Nobody can tell beforehand whether a target is near or out of reach. So on a set that hasn't been counted, the search gets a *head start*, and waits for the count only if that isn't enough. With m moves on n items:
-
-**The head start is (m + 4) × n permutations, or 50,000,000 / n if that's fewer.** On a very large set it's raised, if need be, to m + 1, or to twice the most positions that any one item can get to.
-
-- **A way is short** if the ways of up to half its length number at most the head start with the half rounded down, and at most four times the head start with the half rounded up. The ways of up to k moves number 1 + m + m² + … + mᵏ. A short way is found without counting the set, whatever limit allows it. So is a longer one, if enough of those ways make the same permutations.
-- **The most that a limit can add,** for a target that's out of reach, is the memory of the head start, and the time to make twenty times as many permutations. On up to 5,000 items that memory is at most about 400 MB, unless the moves themselves take about as much, and the time has been under a second in every case measured. On more items, the head start can be up to 2 × n permutations. That search is dropped before the count begins, so the two never take memory at once.
-- **Items that no move touches count toward the head start too.** When few of the items move, asking `can_reach` first avoids that cost, since such a set is quick to count.
-
-| Set | Head start | Its memory | Longest short way |
-|-|-|-|-|
-| Two moves on 52 items | 312 | 0.2 MB | 15 moves |
-| Two moves on 416 items | 2,496 | 9 MB | 21 moves |
-| Two moves on 1,000 items | 6,000 | 49 MB | 23 moves |
-| The 499 swaps of neighbors on 500 items | 100,000 | 410 MB | 3 moves |
-| 900 moves on 1,009 items | 49,554 | 405 MB | 2 moves |
-| Any two moves on a million items | At least 50 | At least 400 MB | At least 9 moves |
-
-The riffles can take a card anywhere, so on a million cards their head start is 2,000,000, and memory runs out before the ways stop being short.
-
-A way that isn't short is still found, but the count comes first, which can take minutes on 400 items. If the limit is odd and a way of one more move would be short, the search also looks for that, so that it can say `:too_far` without counting. For that it keeps some 50 bytes for each longer half, and not its permutation.
+- **If few of the items move, ask `can_reach` before `shortest_way`.** Otherwise a generous limit can make the first answer of `:out_of_reach` cost far more than it needs to, since the search's [head start](#which-ways-are-short) goes by all the items.
 
 ## What's proved
+The compiler proves each of these rules for every input, within [the limits below](#where-the-proofs-stop).
+
 **Building and applying**
 - A permutation never loses an item or repeats one. A list of positions is accepted exactly when it has each position once.
 - `from_cycles` succeeds exactly when its positions are in range and none is given twice. Its answer moves the items round each cycle as written, and moves no others.
@@ -234,8 +192,6 @@ A way that isn't short is still found, but the count comes first, which can take
 - The position, word or move number that a failure names really has that fault, and a `SizeMismatch` has the two sizes.
 - Printing a permutation, and every call in the tables above, finish without a panic, given enough memory and stack. The exceptions are a bad position for `cycle_of`, and a negative limit.
 
-proved.stet states the laws about several calls, and proofs/ has the lemmas.
-
 ## Where the proofs stop
 - `apply` and `between` take lists of many types, but the rules about them are proved for lists of Text. The tests also try other types, such as floats and records.
 - The proofs rely on the claims of `big` and of Stet's standard library.
@@ -246,12 +202,84 @@ proved.stet states the laws about several calls, and proofs/ has the lemmas.
 `cycle_of` panics if its position is out of range, and `shortest_way` if its limit is negative. No rule above depends on a call checking its own answer. `repeats_to` does compare one power with the target, but it's proved that no other power could match.
 
 ## What's only tested
-- Each failure's message, and which fault is named when there are several, except by `parse_named`.
-- Which root or relabeling is chosen when several would do.
-- That permutations work as keys.
-- That each call is quick on 200,000 items, and that powers, roots and refusals still are with an exponent of over a million digits. The times above were measured by hand.
-- That names, repeats, routes, counts, reach and shortest ways are quick at the sizes in test/full_size.stet.
-- That the search keeps only the ways of up to half the length or the limit, and that no limit adds more memory than the head start for a target that's out of reach. Both are tested on random sets, and at full size with up to 8,128 and 1,900 moves. The bound on the time that a limit adds is only tested loosely.
-- That the head start is raised for a huge deck's positions, and that one move past an odd limit is too far without counting.
+These rules have tests, but no proof.
+
+- Each failure has the right message. When there are several faults, the same one is always named, which is proved only for `parse_named`.
+- When several roots or relabelings would do, the same one is always chosen.
+- Permutations work as keys.
+- Each call that builds or uses a permutation is quick on 200,000 items. Powers, roots and refusals still are with an exponent of over a million digits.
+- `between`, names, repeats, routes, counts, reach and shortest ways are quick at the sizes in test/full_size.stet.
+- The search keeps only the ways of up to half the length or the limit, and no limit adds more memory than the head start for a target that's out of reach. Both are tested on random sets, and at full size with up to 8,128 and 1,900 moves. The bound on the time that a limit adds is only tested loosely.
+- Asking `can_reach` first avoids the head start.
+- The head start is raised for a huge deck's positions, and one move past an odd limit is too far without counting.
 
 The tests also compare with slow models on every permutation of up to five or six items, and use random ones of up to 255. Repeats are compared for every shuffle and target of up to five items, and counts, reach, ways and routes for random sets of up to three moves on up to five. `parse` is given every text of up to six characters from a set of seven, and `parse_named` every text of up to seven from a set of six, as well as random and damaged text. Every permutation of up to four items is written with every list from a set of seven names, some of which can't be written.
+
+## Time and memory
+The times here were measured by hand on one core, and only show what to expect. A permutation of n items takes about 8 × n + 100 bytes.
+
+### Calls on a permutation
+Time and memory grow in proportion to the size. A power or a root of ten million randomly shuffled items takes two to three seconds, and `repeats_to` on a million takes about 0.3 s.
+
+A huge exponent adds little, since it's divided for each different cycle length and not for each item. On ten million items with 4,472 different lengths, a power or a root with an exponent of a million digits takes under two seconds.
+
+Writing a random shuffle with a million names and reading it back takes about 0.6 s. Each call goes through all the names, however few of them the text has.
+
+### Routes and playing
+A route is cheap. With two moves on a million items, it takes up to about 0.2 s, whether it has 20 moves or a million. Playing one can be far slower: a route of 99,998 moves on 100,000 items takes about 8 s to play.
+
+### Count and reach
+The first call of `count` or `can_reach` works out all that the moves can make, which this page calls *counting* the set. That usually keeps at least one permutation for each position that an item can get to, and up to about half the size squared of them.
+
+Counting a few moves on 100 items takes under a second. Counting `(0 1)` and `(0 1 2 …)` takes about 4 s on 200 items, and 25 s on 300. Later questions are quick, and a thousand about reach on 100 items take about 0.02 s.
+
+### Shortest ways
+The search tries each length in turn, and stops as soon as it has the answer. So a limit costs nothing extra for being longer than the way.
+
+The search keeps what every way of up to half the length makes, with the half rounded down. If it finds no way, that length is the limit. An odd length keeps no more than the even one below it, but tries every move with each permutation that's kept, so it takes longer.
+
+| Question, on a new set | Time | Memory |
+|-|-|-|
+| A way of 22 riffles on 1,000 cards | 0.05 s | 35 MB |
+| A way of 12 riffles on a million cards | 4 s | 1.05 GB |
+| Too far for the riffles on 52 cards, with a limit of 30 | 0.06 s | 33 MB |
+| The same with a limit of 40 | 1.7 s | 0.95 GB |
+| The same with a limit of 46 | 14 s | 7.3 GB |
+| With all 8,128 swaps of 128 items, the way to `(0 1)(2 3)(4 5)` | 0.8 s | 36 MB |
+| The same for the last three swaps that don't overlap, which the search meets last | 18 s | 36 MB |
+
+### Which ways are short
+`shortest_way` has to count the set before it can say that a target is out of reach, or that one it hasn't met is too far. But counting can take minutes on 400 items, and a target that's near doesn't need it. So on a set that hasn't been counted, the search gets a *head start*, which is a number of permutations that it may keep. It waits for the count only if that isn't enough.
+
+**With m moves on n items, the head start is (m + 4) × n permutations, or 50,000,000 / n if that's fewer.** The second number keeps it to about 400 MB. On a very large set it's raised, if need be, to m + 1, or to twice the most positions that any one item can get to.
+
+The ways of up to k moves number 1 + m + m² + … + mᵏ. **A way is short if both of these hold:**
+- The ways of up to half its length, rounded down, number at most the head start.
+- The ways of up to half its length, rounded up, number at most four times the head start.
+
+A short way is found without counting the set, whatever limit allows it. So is a longer one, if enough of those ways make the same permutations. Any other way within the limit is still found, but the count comes first.
+
+| Set | Head start | Its memory | Longest short way |
+|-|-|-|-|
+| Two moves on 52 items | 312 | 0.2 MB | 15 moves |
+| Two moves on 416 items | 2,496 | 9 MB | 21 moves |
+| Two moves on 1,000 items | 6,000 | 49 MB | 23 moves |
+| The 499 swaps of neighbors on 500 items | 100,000 | 410 MB | 3 moves |
+| 900 moves on 1,009 items | 49,554 | 405 MB | 2 moves |
+| Any two moves on a million items | At least 50 | At least 400 MB | At least 9 moves |
+
+The riffles can take a card anywhere, so on a million cards their head start is 2,000,000, and memory runs out before the ways stop being short.
+
+If the limit is odd and a way of one more move would be short, the search also looks for that, so that it can say `:too_far` without counting. For that it keeps some 50 bytes for each longer half, and not its permutation.
+
+### The most that a limit can add
+For a target that's out of reach, a limit adds at most the memory of the head start, and the time to make twenty times as many permutations. That search is dropped before the count begins, so the two never take memory at once.
+
+On up to 5,000 items that memory is at most about 400 MB, unless the moves themselves take about as much, and the time has been under a second in every case measured. On more items, the head start can be up to 2 × n permutations.
+
+Items that no move touches count toward the head start too. With two moves on 12 of 2,000 items, a limit of a billion makes the first `:out_of_reach` take 0.3 s and 160 MB. Asking `can_reach` first avoids that cost when few of the items move, since such a set is quick to count. The two questions then take about 0.005 s and under 20 MB.
+
+## Working on the package
+permutations.stet is the module that callers import, and lists its parts. Each part begins by saying what it's for. grammar.stet and ways.stet define terms for the claims, and stay separate from the code that they check. proved.stet states the laws about several calls, and proofs/ has the lemmas. NOTES.md has the rules that must always hold.
+
+tests/ has the ordinary tests, which run in simulated time. test/ is where Stet looks for scripts, and has full_size.stet, which checks real time and memory on the largest inputs. To check a change, run `stet prove --thorough` and then `stet test --thorough --scripts`.
